@@ -1,0 +1,64 @@
+import unicode
+
+fn sketch(mask: Mask) -> List<Text> { mask.rows.map(row => row.map(shade_of).join("")) }
+
+table shade_of(coverage: u8) -> Text {
+  0    => " "
+  255  => "#"
+  else => "."
+}
+
+test "small letters keep their shapes" {
+  expect sketch(Block(["Hi!"]).mask(12))[4..14] == [
+    "    ...  ... .##. ...    ",
+    "    ##.  .## .... .##    ",
+    "    ##.  .## .... .##    ",
+    "    ##....## .##. .##    ",
+    "    ######## .##. .##    ",
+    "    ##....## .##. .#.    ",
+    "    ##.  .## .##.  ..    ",
+    "    ##.  .## .##. .##    ",
+    "    ##.  .## .##. .##    ",
+    "    ...  ... .... ...    ",
+  ]
+}
+
+test "at the font's own size, the mask is the bitmap" {
+  mask = Block(["I"]).mask(em)
+  expect mask == Grid.filled_by(38 + 2 * 66, 146 + 2 * 66, (x, y) => {
+    if 66 <= x < 66 + 38 and 66 <= y < 66 + 146 { u8(255) } else { 0 }
+  })
+}
+
+test "a short line is centered below a long one" {
+  mask = Block(["III", "I"]).mask(em)
+  last_row = mask.rows[mask.height - padding(em) - 1]
+  expect last_row.has(255) and last_row == last_row.reversed()
+}
+
+// The block's left edge is moved so that the letter falls at each position within a pixel.
+test "every letter and digit has a solid pixel at the least size" {
+  for code in 0..0x180 {
+    character = Char.of(u32(code)) else panic("it's below the surrogates")
+    if not unicode.is_letter(character) and not character.is_digit() { continue }
+    block = Block(["{character}"])
+    for shift in 0..=em / min_size {
+      mask = Block { ..block, left: block.left - shift }.mask(min_size)
+      expect (character, mask.rows.flatten().has(255)) == (character, true)
+    }
+  }
+}
+
+type ModestSize = FontSize where it <= 60
+
+test "no ink falls in the padding" (size: ModestSize) {
+  mask = Block(["jÅf", "", "_gď"]).mask(size)
+  clear = padding(size)
+  for y, row in mask.rows {
+    for x, covered in row {
+      if covered > 0 {
+        expect clear <= x < mask.width - clear and clear <= y < mask.height - clear
+      }
+    }
+  }
+}
