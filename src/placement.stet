@@ -1,0 +1,58 @@
+// Measures how busy a photo is, and finds the calmest free place for a box.
+import ./color { Rgb }
+import ./grid { Length, Picture, Rect }
+import ./summed_area { SummedArea }
+
+// A pixel is as busy as it differs from those to its right and below it. In a large photo, edges
+// are spread over many pixels and next-door pixels differ mostly by grain, so it's also compared
+// with pixels that are a 200th of the photo away.
+pub fn busyness(photo: Picture) -> SummedArea {
+  reach = max(min(photo.width, photo.height) / 200, 1)
+  SummedArea(photo.width, photo.height, (x, y) => {
+    u32(change_over(photo, x, y, 1) + change_over(photo, x, y, reach))
+  })
+}
+
+inline fn change_over(photo: Picture, x: Int, y: Int, step: Int) -> Int {
+  here = photo.at(x, y)
+  squared_difference(here, photo.at(min(x + step, photo.width - 1), y))
+    + squared_difference(here, photo.at(x, min(y + step, photo.height - 1)))
+}
+
+fn squared_difference(a: Rgb, b: Rgb) -> Int {
+  (red, green, blue) = (Int(a.red) - b.red, Int(a.green) - b.green, Int(a.blue) - b.blue)
+  red * red + green * green + blue * blue
+}
+
+// Where a headline may go: inside `frame`, and off every protected area.
+pub data Room { frame: Rect, protected: List<Rect> }
+
+// Compares every position for a box of this size. Of equally calm ones, the most central wins.
+pub fn Room.calmest(self, busy: SummedArea, width: Length, height: Length) -> Rect? {
+  var best: Rect? = none, least = 0
+  for y in @frame.y..@frame.bottom() - height + 1 {
+    var x: Int = @frame.x
+    while x + width <= @frame.right() {
+      box = Rect { x, y, width, height }
+      total = busy.total(box)
+      if best is some(rival)
+          and (total > least or (total == least and not @is_nearer(box, rival))) {
+        x += 1
+      } else if @protected.first_where(area => area.overlaps(box)) is some(area) {
+        x = area.right()  // It's in the way of every position before that.
+      } else {
+        (best, least) = (box, total)
+        x += 1
+      }
+    }
+  }
+
+  best
+}
+
+fn Room.is_nearer(self, box: Rect, rival: Rect) -> Bool { @off_center(box) < @off_center(rival) }
+
+fn Room.off_center(self, box: Rect) -> Int {
+  (box.x + box.right() - @frame.x - @frame.right()).abs()
+    + (box.y + box.bottom() - @frame.y - @frame.bottom()).abs()
+}
