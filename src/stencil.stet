@@ -1,0 +1,41 @@
+// The shapes that are painted: the letters, and the outline or panel that may back them.
+import ./distance
+import ./grid { Grid, Mask }
+import ./lettering { FontSize, padding }
+
+pub type Backing = outline | panel
+
+// How much of a pixel each shape covers, out of 255. The backing never fades under a letter.
+pub data Cover { letter: u8, backing: u8 } where letter == 0 or backing == 255
+
+pub fn Cover.is_solid(self) -> Bool { @letter == 255 }
+
+pub type Stencil = Grid<Cover>
+
+pub fn Backing.around(self, letters: Mask, size: FontSize) -> Stencil {
+  match self {
+    :outline => outlined(letters, radius: max(size / 12, 2))
+    :panel => paneled(letters, radius: padding(size) * 2 / 3)
+  }
+}
+
+fn outlined(letters: Mask, radius: Int) -> Stencil {
+  squared = distance.squared_to_ink(letters, radius + 1)
+  Grid.filled_by(letters.width, letters.height, (x, y) => {
+    Cover { letter: letters.at(x, y), backing: within(radius, squared.at(x, y)) }
+  })
+}
+
+// The panel fills the mask, apart from its rounded corners.
+fn paneled(letters: Mask, radius: Int) -> Stencil {
+  Grid.filled_by(letters.width, letters.height, (x, y) => {
+    across = max(radius - min(x, letters.width - 1 - x), 0)
+    down = max(radius - min(y, letters.height - 1 - y), 0)
+    Cover { letter: letters.at(x, y), backing: within(radius, across * across + down * down) }
+  })
+}
+
+// Covers all that's within the radius, and fades over one more pixel for a smooth edge.
+fn within(radius: Int, squared_distance: Int) -> u8 {
+  u8((255.0 * (F64(radius + 1) - F64(squared_distance).sqrt())).to_int_clamped(0, 255))
+}
