@@ -1,0 +1,54 @@
+import ./color { gray }
+import ./grid { Grid }
+
+const solid = Cover { letter: 255, backing: 255 }
+const usual = Contrast { hundredths: 450 }
+
+// Returns the shade for a column of solid letter pixels over these colors.
+fn shade_for(behind: [Rgb], ink: Rgb, contrast: Contrast) -> Shade? {
+  stencil = Grid.filled_by(1, behind.size, (_, _) => solid)
+  photo = Grid.filled_by(1, behind.size, (_, y) => behind[y])
+  Headline { stencil, x: 0, y: 0, ink, contrast }.lightest_shade(photo)
+}
+
+expect shade_for([black, gray(0x76)], white, usual) == Shade { tone: :dark, opacity: 0 }
+expect shade_for([black, gray(0x77)], white, usual) == Shade { tone: :dark, opacity: 2 }
+expect shade_for([white, black], white, usual) == Shade { tone: :dark, opacity: 255 - 0x76 }
+expect shade_for([white, black], black, usual) == Shade { tone: :pale, opacity: 0x75 }
+expect shade_for([white], white, Contrast { hundredths: 2100 })?.opacity == 255
+expect shade_for([white], gray(128), Contrast { hundredths: 700 }) is none
+
+// The brightest gray that has a contrast of 3 below this ink is 65.
+test "shading that rescues one pixel mustn't spoil another" {
+  (ink, three) = (gray(140), Contrast { hundredths: 300 })
+  expect shade_for([white], ink, three)?.opacity == 0
+  expect shade_for([gray(70)], ink, three)?.opacity == 17
+  expect shade_for([white, gray(70)], ink, three)?.opacity == 255 - 65
+}
+
+test "it agrees with trying every shade" (behind: [Rgb; 4], ink: Rgb, contrast: Contrast) {
+  shades = Tone.all.flat_map(tone => List.filled_by(256, n => Shade { tone, opacity: u8(n) }))
+  enough = shades.filter(shade => behind.all(pixel => contrast.is_met(ink, shade.over(pixel))))
+  expect shade_for(behind, ink, contrast) == enough.min_by(shade => shade.opacity)
+}
+
+// A letter's edge, from its middle outward, one pixel in from the photo's corner.
+fn edge() -> Headline {
+  covers = [(255, 255), (128, 255), (0, 255), (0, 128), (0, 0)].map(((letter, backing)) => {
+    Cover { letter: u8(letter), backing: u8(backing) }
+  })
+
+  Headline { stencil: Grid.of_rows(5, [covers]), x: 1, y: 1, ink: white, contrast: usual }
+}
+
+test "only solid pixels call for shading" {
+  photo = Grid.filled_by(7, 2, (x, y) => if x == 1 and y == 1 { black } else { white })
+  expect edge().lightest_shade(photo)?.opacity == 0
+}
+
+test "the shade goes on first, and the letters over it" {
+  var photo = Grid.filled_by(7, 2, (_, _) => gray(200))
+  edge().paint(edit photo, Shade { tone: :dark, opacity: 102 })
+  expect photo.rows[0] == List.filled(7, gray(200))
+  expect photo.rows[1].map(pixel => pixel.green) == [200, 255, 188, 120, 160, 200, 200]
+}
