@@ -1,0 +1,84 @@
+import ./color { black, gray, white }
+import ./samples { noise }
+
+fn tea() -> Request {
+  Request {
+    wording: Wording("Tea at 3"),
+    protected: [],
+    ink: white,
+    contrast: Contrast { hundredths: 450 },
+    backing: :outline,
+    size: none,
+  }
+}
+
+// Visits the photo's position for each pixel of the stencil, and how much letter is on it.
+fn each_letter_pixel(headline: Headline, visit: fn(Int, Int, u8)) {
+  for y, row in headline.stencil.rows {
+    for x, cover in row { visit(headline.x + x, headline.y + y, cover.letter) }
+  }
+}
+
+type Near = Int where 1 <= it <= 22
+
+test "a banner keeps the spec's three promises" (
+  seed: u8,
+  brightest: u8,
+  area: [Near; 4],
+  contrast: Contrast,
+  backing: Backing,
+  is_white: Bool,
+) {
+  original = noise(90, 50, seed, high: brightest)
+  kept = Rect { x: area[0], y: area[1], width: area[2], height: area[3] }
+  ink = if is_white { white } else { black }
+  var photo = copy original
+  design = make(edit photo, Request { ..tea(), protected: [kept], ink, contrast, backing })
+
+  var behind = List<Rgb>()
+  each_letter_pixel(design.headline, (x, y, letter) => {
+    if letter == 255 {
+      expect photo.at(x, y) == ink
+      behind.push(original.at(x, y))
+    }
+  })
+
+  expect behind.size > 50
+  expect behind.all(pixel => contrast.is_met(ink, design.shade.over(pixel)))
+  for opacity in 0..design.shade.opacity {
+    lighter = Shade { ..design.shade, opacity: u8(opacity) }
+    expect behind.any(pixel => not contrast.is_met(ink, lighter.over(pixel)))
+  }
+
+  for y in kept.y..kept.bottom() {
+    expect photo.rows[y][kept.x..kept.right()] == original.rows[y][kept.x..kept.right()]
+  }
+}
+
+test "on a dark photo, only the letters are painted" {
+  original = noise(90, 50, 0, high: 100)
+  var photo = copy original
+  design = make(edit photo, Request { ..tea(), backing: each(Backing.all) })
+  expect design.shade.opacity == 0
+  each_letter_pixel(design.headline, (x, y, letter) => {
+    if letter > 0 { photo.set(x, y, original.at(x, y)) }
+  })
+
+  expect photo == original
+}
+
+test "each refusal leaves the photo as it was" {
+  var photo = noise(90, 50, 0)
+  slip = each(Rect { x: 90, y: 0, width: 5, height: 5 }, Rect { x: 9, y: 9, width: 0, height: 5 })
+  overhanging = Rect { x: 9, y: 9, width: 500, height: 500 }
+  seven = Contrast { hundredths: 700 }
+  expect make(edit photo, Request { ..tea(), protected: [slip] }) fails :area_outside(_, _)
+  expect make(edit photo, Request { ..tea(), protected: [overhanging] }) fails :no_room
+  expect make(edit photo, Request {
+    ..tea(),
+    ink: gray(128),
+    contrast: seven,
+  }) fails :contrast_out_of_reach
+
+  expect photo == noise(90, 50, 0)
+}
