@@ -1,11 +1,11 @@
 // Sets lines of text in the bitmap font, and scales them into a mask of any size.
 import ./font { Glyph, em }
-import ./grid { Grid, Length, Mask }
+import ./grid { Grid, Mask }
 
 // The font's size in pixels. Below the least, some letters would have no solid pixel, and so
 // nothing that the rule on contrast covers.
 pub const min_size = 12
-pub type FontSize = Length where it >= min_size, "must be at least 12"
+pub type FontSize = Int where min_size <= it < 1 << 31
 
 // Centered lines, and the tightest box around their ink, in the font's dots.
 pub type Block { pub readonly lines: List<Text>, left: Int, top: Int, right: Int, bottom: Int }

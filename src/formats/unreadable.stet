@@ -4,10 +4,10 @@ pub type Unreadable = unknown_format | truncated | damaged(part: Text) | unsuppo
 pub Unreadable is Shown {
   fn text(self) -> Text {
     match self {
-      :unknown_format => "it isn't a JPEG, PNG or binary PPM picture"
-      :truncated => "the picture is cut short"
-      :damaged(part) => "the picture is damaged: bad {part}"
-      :unsupported(feature) => "pictures with {feature} aren't supported"
+      :unknown_format => "the photo isn't a JPEG, PNG or binary PPM picture"
+      :truncated => "the photo is cut short"
+      :damaged(part) => "the photo is damaged: bad {part}"
+      :unsupported(feature) => "photos with {feature} aren't supported"
     }
   }
 }
