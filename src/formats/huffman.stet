@@ -55,3 +55,48 @@ pub inline fn Decoder.find(self, next_bits: u16) -> Entry fails Unreadable {
 fn Decoder.find_long(self, next_bits: u16) -> Entry fails Unreadable {
   @entries.get(@ends.partition_point(end => end <= next_bits)) else fail :damaged("Huffman code")
 }
+
+// Returns each symbol's code, in the highest bits of 16.
+pub fn codes_for(lengths: [CodeLength]) -> List<u16> {
+  var codes = List.filled(lengths.size, u16(0)), next = 0
+  for entry in in_code_order(lengths) {
+    codes[entry.symbol] = u16(next)
+    next += entry.share()
+  }
+
+  codes
+}
+
+// Gives the commoner symbols the shorter codes, and none to a symbol whose count is 0. Counts are
+// halved until no code is over the limit, which costs little as only rare symbols are affected.
+pub fn lengths_for(counts: [Int], limit: CodeLength) -> List<CodeLength> {
+  require 2 <= counts.count(count => count > 0) <= 1 << limit
+
+  var weights = copy counts
+  loop {
+    depths = tree_depths(weights)
+    if depths.all(depth => depth <= limit) { return depths.map(depth => u8(depth)) }
+    for edit weight in weights { weight = weight.ceil_div(2) }
+  }
+}
+
+data Subtree { weight: Int, symbols: List<Int> }
+
+fn is_lighter(a: Subtree, b: Subtree) -> Bool { a.weight < b.weight }
+
+fn tree_depths(weights: [Int]) -> List<Int> {
+  var depths = List.filled(weights.size, 0), trees = Heap<Subtree>()
+  for symbol, weight in weights {
+    if weight > 0 {
+      trees.push(Subtree { weight, symbols: [symbol] }, is_lighter)
+    }
+  }
+
+  while trees.pop(is_lighter) is some(a) and trees.pop(is_lighter) is some(b) {
+    symbols = a.symbols + b.symbols
+    for symbol in symbols { depths[symbol] += 1 }
+    trees.push(Subtree { weight: a.weight + b.weight, symbols }, is_lighter)
+  }
+
+  depths
+}

@@ -16,3 +16,10 @@ test "a code of every length" {
 }
 
 expect Decoder(in_code_order([1, 1, 1])) fails :damaged(_)
+expect lengths_for([5, 0, 1, 1, 2], 15) == [1, 0, 3, 3, 2]
+
+test "lopsided counts still give a complete code within the limit" {
+  lengths = lengths_for(List.filled_by(30, n => 1 << n), 15)
+  expect lengths.all(length => 1 <= length <= 15)
+  expect in_code_order(lengths).sum(entry => entry.share()) == 1 << 16
+}

@@ -1,7 +1,8 @@
 // The zlib format (RFC 1950) and the DEFLATE blocks inside it (RFC 1951), as PNG uses them.
-part inflate
+part deflate, inflate
 
 import cursor
+import parallel
 import cursor/low_bits
 import ./huffman { CodeLength, Decoder }
 import ./unreadable { Unreadable }

@@ -1,4 +1,5 @@
 import codec
+import random
 
 const notice = "tea and cake, cake and tea, tea and a teacake at ten, a decade ended, eat a date"
 
@@ -33,4 +34,19 @@ test "no flipped bit gives other bytes" {
     bytes = decompress(damaged, notice.size) catch _ { continue }
     expect bytes == notice.bytes
   }
+}
+
+type RunLength = Int where 0 <= it <= 600
+
+test "decompressing undoes compressing" (runs: List<(u8, RunLength)>) {
+  bytes = runs.flat_map(((byte, count)) => List.filled(count, byte))
+  expect decompress(compress(bytes), bytes.size) == bytes
+}
+
+test "blocks join up, and four values take about two bits each" {
+  var rng = random.new(1)
+  bytes = List.filled_by(block_size + each(0, 1, 999), _ => u8(rng.below(4)))
+  stream = compress(bytes)
+  expect stream.size < bytes.size * 3 / 10
+  expect decompress(stream, bytes.size) == bytes
 }
