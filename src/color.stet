@@ -8,6 +8,10 @@ pub const white = gray(255)
 
 pub fn gray(level: u8) -> Rgb { Rgb { red: level, green: level, blue: level } }
 
+pub fn rgb_at(bytes: [u8], at: Int) -> Rgb {
+  Rgb { red: bytes[at], green: bytes[at + 1], blue: bytes[at + 2] }
+}
+
 pub Rgb is Shown {
   fn text(self) -> Text { "#{codec.hex([@red, @green, @blue])}" }
 }

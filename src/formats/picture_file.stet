@@ -1,16 +1,18 @@
 // Picks the format for reading or writing a picture.
 import /src/grid { Picture }
+import ./png
 import ./ppm
 import ./unreadable { Unreadable }
 
 // Goes by the file's first bytes, whatever its name.
 pub fn decode(file: [u8]) -> Picture fails Unreadable {
+  if file.starts_with(png.signature) { return png.decode(file) }
   if file.starts_with(ppm.signature) { return ppm.decode(file) }
   fail :unknown_format
 }
 
 // Only formats that keep every pixel are written, or protected areas would change.
-pub type Lossless = | ppm
+pub type Lossless = png | ppm
 
 pub fn Lossless.for_name(name: Str) -> Lossless? {
   Lossless.from_name((try name.cut_last('.').1).lower_ascii())
@@ -18,6 +20,7 @@ pub fn Lossless.for_name(name: Str) -> Lossless? {
 
 pub fn Lossless.encode(self, picture: Picture) -> List<u8> {
   match self {
+    :png => png.encode(picture)
     :ppm => ppm.encode(picture)
   }
 }

@@ -1,5 +1,5 @@
 // Binary PPM: "P6", the width, the height and the largest level in decimal, and then raw pixels.
-import /src/color { Rgb }
+import /src/color { rgb_at }
 import /src/grid { Grid, Length, Picture }
 import ./unreadable { Unreadable }
 
@@ -19,10 +19,7 @@ pub fn decode(file: [u8]) -> Picture fails Unreadable {
 
   bytes = file[at + 1..]
   if bytes.size / 3 < width * height { fail :truncated }
-  Grid.filled_by(width, height, (x, y) => {
-    first = 3 * (y * width + x)
-    Rgb { red: bytes[first], green: bytes[first + 1], blue: bytes[first + 2] }
-  })
+  Grid.filled_by(width, height, (x, y) => rgb_at(bytes, 3 * (y * width + x)))
 }
 
 // Reads a positive number, after any blanks and comments.

@@ -1,3 +1,4 @@
+import /src/color { Rgb }
 import /src/samples { Side, noise }
 
 test "a picture reads back as it was written" (width: Side, height: Side, seed: u8) {
