@@ -1,11 +1,13 @@
 // Picks the format for reading or writing a picture.
 import /src/grid { Picture }
+import ./jpeg
 import ./png
 import ./ppm
 import ./unreadable { Unreadable }
 
 // Goes by the file's first bytes, whatever its name.
 pub fn decode(file: [u8]) -> Picture fails Unreadable {
+  if file.starts_with(jpeg.signature) { return jpeg.decode(file) }
   if file.starts_with(png.signature) { return png.decode(file) }
   if file.starts_with(ppm.signature) { return ppm.decode(file) }
   fail :unknown_format

@@ -1,0 +1,39 @@
+import ./ppm
+
+const files = embed "../../test/jpeg/"
+const samples: List<Text> = ["420", "422-restarts", "444", "gray", "rgb"]
+
+fn file_named(wanted: Str) -> List<u8> {
+  (files.first_where(((name, _)) => name == wanted) else panic("no such sample")).1
+}
+
+// The standard lets decoders round differently. A level in luma and one in chroma can add up to 3.
+test "it agrees with libjpeg, apart from rounding" {
+  name = each(samples)
+  ours = ppm.encode(decode(file_named("{name}.jpg")))
+  theirs = file_named("{name}.ppm")
+  expect ours.size == theirs.size
+  differences = List.filled_by(ours.size, at => (Int(ours[at]) - theirs[at]).abs())
+  expect differences.all(difference => difference <= 3)
+  expect differences.sum() < ours.size / 2
+}
+
+test "a file that's cut short anywhere is refused" {
+  file = file_named("gray.jpg")
+  for size in signature.size..file.size { expect decode(file[..size]) fails :truncated }
+}
+
+test "damage never makes the reader panic" (changes: [(u16, u8); 2]) {
+  var file = file_named("422-restarts.jpg")
+  for (at, byte) in changes { file[at % file.size] = byte }
+  _ = decode(file) catch _ { return }
+}
+
+test "headers that can't be honored" {
+  start: List<u8> = [0xff, 0xd8, 0xff, 0xc0, 0, 11]
+  expect decode(start + [8, 255, 255, 255, 255, 1, 1, 0x11, 0]) fails :truncated
+  expect decode(start + [8, 0, 1, 0, 1, 4, 1, 0x11, 0]) fails :unsupported("CMYK colors")
+  expect decode(start + [12, 0, 1, 0, 1, 1, 1, 0x11, 0]) fails :unsupported(_)
+  expect decode(start + [8, 0, 1, 0, 1, 1, 1, 0x01, 0]) fails :damaged("header")
+  expect decode(start + [8, 0, 1, 0, 1, 1, 1, 0x11, 0, 0xff, 0xd9]) fails :damaged("scan header")
+}
