@@ -32,6 +32,7 @@ data Component {
 data Frame {
   width: Int,
   height: Int,
+  is_progressive: Bool,
   most_across: Sampling,
   most_down: Sampling,
   components: List<Component>,
@@ -58,12 +59,12 @@ fn read_segments(bytes: [u8]) -> Picture {
     if size < 2 { fail Unreadable.damaged("segment") }
     body = input.bytes(size - 2)
     match marker {
-      0xc0 | 0xc1 => {
+      0xc0..=0xc2 => {
         if frame is not none { fail Unreadable.damaged("header") }
-        frame = Frame(body, file_size: bytes.size)
+        frame = Frame(body, is_progressive: marker == 0xc2, file_size: bytes.size)
       }
       0xc4 => tables.read_codes(body)
-      0xc2 | 0xc3 | 0xc5..=0xcf => fail Unreadable.unsupported("this kind of JPEG coding")
+      0xc3 | 0xc5..=0xcf => fail Unreadable.unsupported("this kind of JPEG coding")
       0xda => {
         edit started = frame else fail Unreadable.damaged("header")
         read_scan(edit started, tables, body, edit input)
@@ -114,7 +115,7 @@ fn Tables.read_codes(edit self, body: [u8]) {
   }
 }
 
-fn Frame.new(body: [u8], file_size: Int) -> Frame {
+fn Frame.new(body: [u8], is_progressive: Bool, file_size: Int) -> Frame {
   var input = cursor.new(body)
   if input.u8() != 8 {
     fail Unreadable.unsupported("more than 8 bits for each channel")
@@ -129,7 +130,7 @@ fn Frame.new(body: [u8], file_size: Int) -> Frame {
   // Each block takes at least a bit, so a short file can't ask for a great deal of memory.
   if width * height / (64 * 4) > 8 * file_size { fail Unreadable.truncated }
 
-  var frame = Frame { width, height, most_across: 1, most_down: 1, components: [] }
+  var frame = Frame { width, height, is_progressive, most_across: 1, most_down: 1, components: [] }
   for _ in 0..count {
     (id, sampling, steps_id) = (input.u8(), input.u8(), input.u8())
     across = Sampling.of(sampling >> 4) else fail Unreadable.damaged("header")

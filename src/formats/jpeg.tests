@@ -18,13 +18,18 @@ test "it agrees with libjpeg, apart from rounding" {
   expect differences.sum() < ours.size / 2
 }
 
+test "a progressive file has the same pixels as its baseline twin" {
+  name = each(samples)
+  expect decode(file_named("{name}-progressive.jpg")) == decode(file_named("{name}.jpg"))
+}
+
 test "a file that's cut short anywhere is refused" {
   file = file_named("gray.jpg")
   for size in signature.size..file.size { expect decode(file[..size]) fails :truncated }
 }
 
 test "damage never makes the reader panic" (changes: [(u16, u8); 2]) {
-  var file = file_named("422-restarts.jpg")
+  var file = file_named(each("422-restarts.jpg", "420-progressive.jpg"))
   for (at, byte) in changes { file[at % file.size] = byte }
   _ = decode(file) catch _ { return }
 }

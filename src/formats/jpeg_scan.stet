@@ -4,9 +4,21 @@ part of jpeg
 // A component that's in a scan, with the blocks that it has in each of the scan's tiles.
 data Member { index: Int, across: Int, down: Int, dc: Decoder, ac: Decoder }
 
+// What a scan holds of each block: the frequencies from `first` to `last`, without their lowest
+// `shift` bits. A refining scan adds just one bit to what the earlier scans gave.
+data Band { first: Int = 0, last: Int = 63, shift: Int = 0, is_refining: Bool = false }
+  where 0 <= first <= last < 64, 0 <= shift < 16
+
+fn read_band(edit fields: cursor.Cursor) -> Band {
+  (first, last, shifts) = (fields.u8(), fields.u8(), fields.u8())
+  if not first <= last < 64 or (first == 0 and last > 0) { fail Unreadable.damaged("scan header") }
+  Band { first, last, shift: shifts & 0xf, is_refining: shifts >= 0x10 }
+}
+
 fn read_scan(edit frame: Frame, tables: Tables, header: [u8], edit input: cursor.Cursor) {
   var fields = cursor.new(header)
   members = read_members(edit frame, tables, edit fields)
+  band = if frame.is_progressive { read_band(edit fields) } else { Band {} }
   (columns, rows) = if members is [only] {
     (width, height) = frame.samples(frame.components[only.index])
     (width.ceil_div(8), height.ceil_div(8))
@@ -22,7 +34,7 @@ fn read_scan(edit frame: Frame, tables: Tables, header: [u8], edit input: cursor
     }
 
     coded = read_until_marker(edit input)
-    var reader = BlockReader { input: bits.reader(coded) }
+    var reader = BlockReader { input: bits.reader(coded), band }
     for tile in number * interval..min((number + 1) * interval, tile_count) {
       (column, row) = (tile % columns, tile / columns)
       for member in members {
@@ -71,24 +83,66 @@ fn read_until_marker(edit input: cursor.Cursor) -> List<u8> {
 
 // What's carried from block to block, until a restart. A block's first frequency, its DC, is
 // stored as a change from the component's last one. The others are its ACs.
-data BlockReader { input: bits.Reader, last_dc: [Int; 3] = [0; 3] }
+data BlockReader {
+  input: bits.Reader,
+  band: Band,
+  last_dc: [Int; 3] = [0; 3],
+  ended_blocks: Int = 0,  // How many blocks, from this one on, have no more new ACs.
+}
 
 fn BlockReader.read_block(edit self, edit block: Block, member: Member) {
+  if @band.first == 0 { block[0] = @read_dc(block[0], member) }
+  if @band.last == 0 { return }
+
+  var at = max(@band.first, 1)
+  while at <= @band.last and @ended_blocks == 0 {
+    symbol = @symbol(member.ac)
+    (zeros, size) = (symbol >> 4, symbol & 0xf)
+    if size == 0 and zeros < 15 {
+      @ended_blocks = (1 << zeros) + @input.unsigned(zeros)
+      break
+    }
+
+    value = @amplitude(size) << @band.shift
+    at = if @band.is_refining { @refine(edit block, at, zeros) } else { at + zeros }
+    if at > @band.last { fail Unreadable.damaged("pixel data") }
+    block[at] = coefficient(value)
+    at += 1
+  }
+
+  if @ended_blocks > 0 {
+    if @band.is_refining { _ = @refine(edit block, at, zeros: 64) }
+    @ended_blocks -= 1
+  }
+}
+
+fn BlockReader.read_dc(edit self, so_far: i16, member: Member) -> i16 {
+  if @band.is_refining {
+    return coefficient(Int(so_far) | (@input.unsigned(1) << @band.shift))
+  }
+
   size = @symbol(member.dc)
   if size > 11 { fail Unreadable.damaged("pixel data") }
   @last_dc[member.index] += @amplitude(size)
-  block[0] = coefficient(@last_dc[member.index])
+  coefficient(@last_dc[member.index] << @band.shift)
+}
 
-  var at = 1
-  while at < 64 {
-    symbol = @symbol(member.ac)
-    (zeros, ac_size) = (symbol >> 4, symbol & 0xf)
-    if ac_size == 0 and zeros < 15 { return }
-    at += zeros
-    if at >= 64 { fail Unreadable.damaged("pixel data") }
-    block[at] = coefficient(@amplitude(ac_size))
-    at += 1
+// Passes over this many ACs that are still 0, and returns where the next one is, or else the end of
+// the band. Each other AC on the way gets its next bit.
+fn BlockReader.refine(edit self, edit block: Block, start: Int, zeros: Int) -> Int {
+  var passed = 0
+  for at in start..=@band.last {
+    so_far = Int(block[at])
+    if so_far != 0 {
+      block[at] = coefficient(so_far + so_far.sign() * (@input.unsigned(1) << @band.shift))
+    } else if passed == zeros {
+      return at
+    } else {
+      passed += 1
+    }
   }
+
+  @band.last + 1
 }
 
 inline fn BlockReader.symbol(edit self, decoder: Decoder) -> Int {

@@ -14,7 +14,8 @@ static FILE *open_file(const char *name, const char *suffix, const char *mode) {
   return fopen(path, mode);
 }
 
-static void encode(FILE *file, J_COLOR_SPACE space, int across, int down, int restart) {
+static void encode(FILE *file, J_COLOR_SPACE space, int across, int down, int restart,
+                   int is_progressive) {
   struct jpeg_compress_struct out = {.err = jpeg_std_error(&errors)};
   jpeg_create_compress(&out);
   jpeg_stdio_dest(&out, file);
@@ -25,6 +26,7 @@ static void encode(FILE *file, J_COLOR_SPACE space, int across, int down, int re
   jpeg_set_quality(&out, 85, TRUE);
   out.comp_info[0].h_samp_factor = across, out.comp_info[0].v_samp_factor = down;
   out.restart_interval = restart;
+  if (is_progressive) jpeg_simple_progression(&out);
   jpeg_start_compress(&out, TRUE);
   for (int y = 0; y < HEIGHT; y++) {
     JSAMPLE row[3 * WIDTH];
@@ -55,7 +57,8 @@ static void decode(FILE *file, FILE *ppm) {
 }
 
 static void save(const char *name, J_COLOR_SPACE space, int across, int down, int restart) {
-  encode(open_file(name, ".jpg", "wb"), space, across, down, restart);
+  encode(open_file(name, ".jpg", "wb"), space, across, down, restart, 0);
+  encode(open_file(name, "-progressive.jpg", "wb"), space, across, down, restart, 1);
   decode(open_file(name, ".jpg", "rb"), open_file(name, ".ppm", "wb"));
 }
 
