@@ -8,6 +8,7 @@ import parallel
 import cursor/bits
 import /src/color { Rgb, gray }
 import /src/grid { Grid, Picture }
+import ./exif
 import ./huffman { Decoder, Entry }
 import ./unreadable { Unreadable }
 
@@ -50,7 +51,8 @@ pub fn decode(file: [u8]) -> Picture fails Unreadable {
 }
 
 fn read_segments(bytes: [u8]) -> Picture {
-  var input = cursor.new(bytes), tables = Tables {}, frame: Frame? = none, is_rgb = false
+  var input = cursor.new(bytes), tables = Tables {}, frame: Frame? = none
+  var is_rgb = false, metadata: [u8] = []
   loop {
     marker = read_marker(edit input)
     if marker == 0xd9 { break }            // This ends the picture.
@@ -71,12 +73,14 @@ fn read_segments(bytes: [u8]) -> Picture {
       }
       0xdb => tables.read_steps(body)
       0xdd => tables.restart_interval = body.be16(0) else fail Unreadable.damaged("segment")
+      0xe1 if body.strip_prefix("Exif\u{0}\u{0}") is some(tags) => metadata = tags
       0xee if body.starts_with("Adobe") => is_rgb = body.get(11) == 0
       else => {}
     }
   }
 
-  (frame else fail Unreadable.damaged("header")).picture(is_rgb)
+  finished = frame else fail Unreadable.damaged("header")
+  exif.upright(finished.picture(is_rgb), metadata)
 }
 
 // Skips any padding, which some programs leave between segments.

@@ -23,6 +23,14 @@ test "a progressive file has the same pixels as its baseline twin" {
   expect decode(file_named("{name}-progressive.jpg")) == decode(file_named("{name}.jpg"))
 }
 
+test "a photo that was taken sideways is turned upright" {
+  segment: List<u8> = [0xff, 0xe1, 0, 30, 'E', 'x', 'i', 'f', 0, 0]
+  tags: List<u8> = ['M', 'M', 0, 42, 0, 0, 0, 8, 0, 1, 1, 0x12, 0, 3, 0, 0, 0, 1, 0, 6, 0, 0]
+  file = file_named("420.jpg")
+  turned = decode(concat([signature, segment, tags, file[2..]]))
+  expect turned.rows[0] == decode(file).rows.map(row => row[0]).reversed()
+}
+
 test "a file that's cut short anywhere is refused" {
   file = file_named("gray.jpg")
   for size in signature.size..file.size { expect decode(file[..size]) fails :truncated }

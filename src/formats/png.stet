@@ -3,6 +3,7 @@ import crc
 import cursor
 import /src/color { Rgb, black, gray, rgb_at }
 import /src/grid { Grid, Length, Picture }
+import ./exif
 import ./unreadable { Unreadable }
 import ./zlib
 
@@ -106,7 +107,7 @@ pub fn decode(file: [u8]) -> Picture fails Unreadable {
     }
   }
 
-  picture
+  exif.upright(picture, chunks.get("eXIf") else [])
 }
 
 // The chunks' bodies by name. Those with the same name are joined.

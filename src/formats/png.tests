@@ -40,6 +40,15 @@ test "pictures that a banner couldn't keep its promises on are refused" {
   ) fails :unsupported(_)
 }
 
+test "an Exif chunk turns the picture" {
+  picture = noise(3, 1, 0)
+  var file = encode(picture)
+  end = file.split_off(file.size - 12)
+  tags: List<u8> = ['M', 'M', 0, 42, 0, 0, 0, 8, 0, 1, 1, 0x12, 0, 3, 0, 0, 0, 1, 0, 3, 0, 0]
+  put_chunk(edit file, "eXIf", tags)
+  expect decode(file + end).rows == [picture.rows[0].reversed()]
+}
+
 test "a file that's cut short anywhere is refused" {
   file = file_named("indexed-4")
   for size in signature.size..file.size { expect decode(file[..size]) fails :truncated }
