@@ -37,6 +37,29 @@ pub Refusal is Shown {
 }
 
 pub fn make(edit photo: Picture, request: Request) -> Design fails Refusal {
+  // Protected areas are untouched.
+  claim photo.width == (old photo).width and photo.height == (old photo).height
+  claim every y in 0..photo.height {
+    every x in 0..photo.width {
+      if request.protected.any(area => area.contains(x, y)) {
+        photo.rows[y][x] == (old photo).rows[y][x]
+      }
+    }
+  }
+
+  // The shade that's painted gives every solid letter pixel its contrast, and no lighter one would.
+  claim if succeeds {
+    result.headline.ink == request.ink and result.headline.contrast == request.contrast
+  }
+
+  claim if succeeds { result.headline.is_painted(photo, old photo, result.shade) }
+  claim if succeeds { result.headline.reads(old photo, result.shade) }
+  claim if succeeds {
+    every other: Shade {
+      if other.opacity < result.shade.opacity { not result.headline.reads(old photo, other) }
+    }
+  }
+
   // Such an area is a slip, and whatever it was meant for would be left unprotected.
   if request.protected.first_where(area => not area.overlaps(photo.bounds())) is some(area) {
     fail :area_outside(area, photo.bounds())

@@ -29,7 +29,7 @@ pub Rgb is FromText {
 
 // Lays `over` on `under`, with an opacity from 0 (invisible) to 255 (solid).
 pub fn mix(under: Rgb, over: Rgb, opacity: u8) -> Rgb {
-  claim if opacity == 0 { result == under }
+  claim if opacity == 0 or over == under { result == under }
   claim if opacity == 255 { result == over }
 
   Rgb {

@@ -51,6 +51,8 @@ fn padded_pixels(dots: Int, size: FontSize) -> Int {
 
 // Scaling is exact, because it measures in a unit of which a dot has `size` and a pixel has `em`.
 pub fn Block.mask(self, size: FontSize) -> Mask {
+  claim @extent(size) == (result.width, result.height)
+
   (width, height) = @extent(size)
   var inked = List.filled(width * height, u32(0))
   each_glyph(@lines, (glyph, glyph_x, glyph_y) => {

@@ -55,6 +55,11 @@ WouldOverwrite is Shown {
 }
 
 fn write_banner(options: Options, format: Lossless) -> Design {
+  // Nothing is saved until the banner is made, and never over the file that was read.
+  claim before io.save(_, _, _) { banner.make returned _ }
+  claim before io.save(saved, _, _) { io.is_same_file(options.photo.path(), saved) returned false }
+  claim never uses files except [files.read, io.save]
+
   request = Request {
     wording: Wording(options.lines.join("\n")),
     protected: options.keep,

@@ -20,15 +20,60 @@ pub fn Headline.box(self) -> Rect {
   Rect { x: @x, y: @y, width: @stencil.width, height: @stencil.height }
 }
 
+pub spec fn Headline.is_inside(self, photo: Picture) -> Bool {
+  @x + @stencil.width <= photo.width and @y + @stencil.height <= photo.height
+}
+
+// Whether every solid letter pixel has the contrast with the shaded photo behind it.
+pub spec fn Headline.reads(self, photo: Picture, shade: Shade) -> Bool {
+  every row in 0..@stencil.height { @row_reads(photo, shade, row) }
+}
+
+spec fn Headline.row_reads(self, photo: Picture, shade: Shade, row: Int) -> Bool {
+  @is_inside(photo) and 0 <= row < @stencil.height and every column in 0..@stencil.width {
+    if @stencil.rows[row][column].letter == 255 {
+      @contrast.is_met(@ink, shade.over(photo.rows[@y + row][@x + column]))
+    }
+  }
+}
+
+// Whether `banner` is `photo` with this headline and shade on it, and no other change.
+pub spec fn Headline.is_painted(self, banner: Picture, photo: Picture, shade: Shade) -> Bool {
+  banner.width == photo.width and banner.height == photo.height and every y in 0..photo.height {
+    every x in 0..photo.width {
+      banner.rows[y][x] == @shown_at(x, y, photo.rows[y][x], shade)
+    }
+  }
+}
+
+spec fn Headline.shown_at(self, x: Int, y: Int, pixel: Rgb, shade: Shade) -> Rgb {
+  if @box().contains(x, y) {
+    painted(pixel, @stencil.rows[y - @y][x - @x], shade, @ink)
+  } else {
+    pixel
+  }
+}
+
 // Returns none if no shade gives the contrast. Each opacity is tried in turn, since bisecting would
 // go wrong for a mid-tone ink: darkening a bright pixel lowers the contrast before it raises it.
 pub fn Headline.lightest_shade(self, photo: Picture) -> Shade? {
+  require @box().right() <= photo.width, @box().bottom() <= photo.height
+  claim if result is some(shade) { @reads(photo, shade) }
+  claim every other: Shade {
+    if @reads(photo, other) { result is some(shade) and shade.opacity <= other.opacity }
+  }
+
   var hardest_row = 0
   for opacity in 0..256 {
-    for tone in Tone.all {
-      shade = Shade { tone, opacity: u8(opacity) }
-      hardest_row = @unreadable_row(photo, shade, hardest_row) else return shade
+    invariant 0 <= hardest_row <= @stencil.height
+    invariant every other: Shade {
+      if other.opacity < opacity { not @reads(photo, other) }
     }
+
+    dark = Shade { tone: :dark, opacity: u8(opacity) }
+    pale = Shade { ..dark, tone: :pale }
+    hardest_row = @unreadable_row(photo, dark, hardest_row) else return dark
+    hardest_row = @unreadable_row(photo, pale, hardest_row) else return pale
   }
 
   none
@@ -36,6 +81,10 @@ pub fn Headline.lightest_shade(self, photo: Picture) -> Shade? {
 
 // The search begins at `first`, where the last shade failed, as most shades fail there too.
 fn Headline.unreadable_row(self, photo: Picture, shade: Shade, first: Int) -> Int? {
+  proved require @is_inside(photo) and 0 <= first <= @stencil.height
+  claim (result is none) == @reads(photo, shade)
+  claim if result is some(row) { 0 <= row < @stencil.height }
+
   for row in first..@stencil.height {
     if not @is_row_readable(photo, shade, row) { return row }
   }
@@ -48,6 +97,9 @@ fn Headline.unreadable_row(self, photo: Picture, shade: Shade, first: Int) -> In
 }
 
 fn Headline.is_row_readable(self, photo: Picture, shade: Shade, row: Int) -> Bool {
+  proved require @is_inside(photo) and 0 <= row < @stencil.height
+  claim result == @row_reads(photo, shade, row)
+
   pixels = photo.rows[@y + row]
   for column, cover in @stencil.rows[row] {
     if cover.is_solid() and not @contrast.is_met(@ink, shade.over(pixels[@x + column])) {
@@ -59,15 +111,46 @@ fn Headline.is_row_readable(self, photo: Picture, shade: Shade, row: Int) -> Boo
 }
 
 pub fn Headline.paint(self, edit photo: Picture, shade: Shade) {
+  require @box().right() <= photo.width, @box().bottom() <= photo.height
+  claim @is_painted(photo, old photo, shade)
+
   box = @box()
   for y in box.y..box.bottom() {
+    invariant @is_painted_before(0, y, photo, old photo, shade)
+
     for x in box.x..box.right() {
+      invariant @is_painted_before(x, y, photo, old photo, shade)
+
       photo.set(x, y, painted(photo.at(x, y), @stencil.at(x - @x, y - @y), shade, @ink))
     }
   }
 }
 
+spec fn Headline.is_painted_before(
+  self,
+  next_x: Int,
+  next_y: Int,
+  banner: Picture,
+  photo: Picture,
+  shade: Shade,
+) -> Bool {
+  banner.width == photo.width and banner.height == photo.height and every y in 0..photo.height {
+    every x in 0..photo.width {
+      banner.rows[y][x]
+        == if y < next_y or (y == next_y and x < next_x) {
+          @shown_at(x, y, photo.rows[y][x], shade)
+        } else {
+          photo.rows[y][x]
+        }
+    }
+  }
+}
+
 fn painted(pixel: Rgb, cover: Cover, shade: Shade, ink: Rgb) -> Rgb {
+  claim if cover.letter == 255 { result == ink }
+  claim if cover.backing == 255 { result == mix(shade.over(pixel), ink, cover.letter) }
+  claim if cover.letter == 0 and (cover.backing == 0 or shade.opacity == 0) { result == pixel }
+
   behind = mix(pixel, shade.over(pixel), cover.backing)
   mix(behind, ink, cover.letter)
 }

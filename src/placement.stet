@@ -27,8 +27,20 @@ fn squared_difference(a: Rgb, b: Rgb) -> Int {
 // Where a headline may go: inside `frame`, and off every protected area.
 pub data Room { frame: Rect, protected: List<Rect> }
 
+pub spec fn Room.is_free(self, box: Rect) -> Bool {
+  @frame.x <= box.x
+    and box.right() <= @frame.right()
+    and @frame.y <= box.y
+    and box.bottom() <= @frame.bottom()
+    and every area in @protected { not area.overlaps(box) }
+}
+
 // Compares every position for a box of this size. Of equally calm ones, the most central wins.
 pub fn Room.calmest(self, busy: SummedArea, width: Length, height: Length) -> Rect? {
+  claim if result is some(box) {
+    @is_free(box) and box.width == width and box.height == height
+  }
+
   var best: Rect? = none, least = 0
   for y in @frame.y..@frame.bottom() - height + 1 {
     var x: Int = @frame.x

@@ -13,6 +13,8 @@ pub fn Cover.is_solid(self) -> Bool { @letter == 255 }
 pub type Stencil = Grid<Cover>
 
 pub fn Backing.around(self, letters: Mask, size: FontSize) -> Stencil {
+  claim result.width == letters.width and result.height == letters.height
+
   match self {
     :outline => outlined(letters, radius: max(size / 12, 2))
     :panel => paneled(letters, radius: padding(size) * 2 / 3)
