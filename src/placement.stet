@@ -41,10 +41,29 @@ pub fn Room.calmest(self, busy: SummedArea, width: Length, height: Length) -> Re
     @is_free(box) and box.width == width and box.height == height
   }
 
+  claim every other: Rect {
+    if other.width == width and other.height == height and @is_free(other) {
+      is_as_calm(result, other, busy)
+    }
+  }
+
   var best: Rect? = none, least = 0
   for y in @frame.y..@frame.bottom() - height + 1 {
+    invariant if best is some(box) {
+      @is_free(box) and box.width == width and box.height == height and least == busy.total(box)
+    }
+
+    invariant @is_best_before(@frame.x, y, width, height, best, busy)
+
     var x: Int = @frame.x
     while x + width <= @frame.right() {
+      invariant x >= @frame.x
+      invariant if best is some(box) {
+        @is_free(box) and box.width == width and box.height == height and least == busy.total(box)
+      }
+
+      invariant @is_best_before(x, y, width, height, best, busy)
+
       box = Rect { x, y, width, height }
       total = busy.total(box)
       if best is some(rival)
@@ -60,6 +79,27 @@ pub fn Room.calmest(self, busy: SummedArea, width: Length, height: Length) -> Re
   }
 
   best
+}
+
+spec fn is_as_calm(best: Rect?, other: Rect, busy: SummedArea) -> Bool {
+  best is some(box) and busy.total(box) <= busy.total(other)
+}
+
+// Whether `best` is as calm as every free box that comes before x and y in reading order.
+spec fn Room.is_best_before(
+  self,
+  x: Int,
+  y: Int,
+  width: Int,
+  height: Int,
+  best: Rect?,
+  busy: SummedArea,
+) -> Bool {
+  every other: Rect {
+    if other.width == width and other.height == height and @is_free(other) {
+      other.y > y or (other.y == y and other.x >= x) or is_as_calm(best, other, busy)
+    }
+  }
 }
 
 fn Room.is_nearer(self, box: Rect, rival: Rect) -> Bool { @off_center(box) < @off_center(rival) }
