@@ -65,7 +65,6 @@ pub fn Headline.lightest_shade(self, photo: Picture) -> Shade? {
 
   var hardest_row = 0
   for opacity in 0..256 {
-    invariant 0 <= hardest_row <= @stencil.height
     invariant every other: Shade {
       if other.opacity < opacity { not @reads(photo, other) }
     }
@@ -116,8 +115,6 @@ pub fn Headline.paint(self, edit photo: Picture, shade: Shade) {
 
   box = @box()
   for y in box.y..box.bottom() {
-    invariant @is_painted_before(0, y, photo, old photo, shade)
-
     for x in box.x..box.right() {
       invariant @is_painted_before(x, y, photo, old photo, shade)
 

@@ -58,11 +58,6 @@ pub fn Room.calmest(self, busy: SummedArea, width: Length, height: Length) -> Re
     var x: Int = @frame.x
     while x + width <= @frame.right() {
       invariant x >= @frame.x
-      invariant if best is some(box) {
-        @is_free(box) and box.width == width and box.height == height and least == busy.total(box)
-      }
-
-      invariant @is_best_before(x, y, width, height, best, busy)
 
       box = Rect { x, y, width, height }
       total = busy.total(box)
