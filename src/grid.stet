@@ -11,7 +11,12 @@ pub data Rect { x: Length, y: Length, width: Length, height: Length }
 pub fn Rect.right(self) -> Int { @x + @width }
 pub fn Rect.bottom(self) -> Int { @y + @height }
 
-pub fn Rect.contains(self, x: Int, y: Int) -> Bool { @x <= x < @right() and @y <= y < @bottom() }
+pub fn Rect.contains(self, x: Int, y: Int) -> Bool {
+  // The claims on protected areas and on painting rest on this, so a slip above mustn't change it.
+  claim result == (0 <= x - @x < @width and 0 <= y - @y < @height)
+
+  @x <= x < @right() and @y <= y < @bottom()
+}
 
 pub fn Rect.overlaps(self, other: Rect) -> Bool {
   max(@x, other.x) < min(@right(), other.right())
