@@ -1,7 +1,10 @@
 import ./ppm
 
 const files = embed "../../test/jpeg/"
-const samples: List<Text> = ["420", "422-restarts", "444", "gray", "rgb"]
+
+const samples: List<Text> = [
+  "410", "411", "420", "422-restarts", "440", "441", "444", "gray", "rgb", "thirds",
+]
 
 fn file_named(wanted: Str) -> List<u8> {
   (files.first_where(((name, _)) => name == wanted) else panic("no such sample")).1

@@ -49,9 +49,26 @@ data Between { before: Int, after: Int, weight: u8 }
 
 fn Between.blend(self, before: Int, after: Int) -> Int { 256 * before + (after - before) * @weight }
 
-fn positions(pixels: Int, samples: Int, sampling: Int, most: Int) -> List<Between> {
+// The standard doesn't say how to fill in between samples. Like libjpeg, which most viewers use,
+// this only interpolates if they're at most two pixels apart both ways, and otherwise repeats them.
+fn Frame.is_interpolated(self, component: Component) -> Bool {
+  @most_across <= 2 * component.across and @most_down <= 2 * component.down
+}
+
+fn positions(
+  pixels: Int,
+  samples: Int,
+  sampling: Int,
+  most: Int,
+  is_interpolated: Bool,
+) -> List<Between> {
   List.filled_by(pixels, pixel => {
-    center = max((2 * pixel + 1) * sampling * 128 / most - 128, 0)
+    center = if is_interpolated {
+      max((2 * pixel + 1) * sampling * 128 / most - 128, 0)
+    } else {
+      pixel * sampling / most * 256
+    }
+
     Between {
       before: center / 256,
       after: min(center / 256 + 1, samples - 1),
@@ -82,12 +99,13 @@ fn Frame.plane(self, component: Component) -> Plane {
   })
 
   (width, height) = @samples(component)
-  columns = positions(@width, width, component.across, @most_across)
-  rows = positions(@height, height, component.down, @most_down)
+  is_interpolated = @is_interpolated(component)
+  columns = positions(@width, width, component.across, @most_across, is_interpolated)
+  rows = positions(@height, height, component.down, @most_down, is_interpolated)
   Plane { samples, stride, is_full: width == @width and height == @height, columns, rows }
 }
 
-// Returns a level for each pixel in a row, by interpolating between the samples around it.
+// Returns a level for each pixel in a row, from the samples around it.
 fn Plane.row(self, y: Int) -> List<u8> {
   if @is_full { return @samples[y * @stride..][..@columns.size] }
   down = @rows[y]

@@ -63,9 +63,14 @@ static void save(const char *name, J_COLOR_SPACE space, int across, int down, in
 }
 
 int main(void) {
+  save("410", JCS_YCbCr, 4, 2, 0);
+  save("411", JCS_YCbCr, 4, 1, 0);
   save("420", JCS_YCbCr, 2, 2, 0);
   save("422-restarts", JCS_YCbCr, 2, 1, 1);
+  save("440", JCS_YCbCr, 1, 2, 0);
+  save("441", JCS_YCbCr, 1, 4, 0);
   save("444", JCS_YCbCr, 1, 1, 0);
   save("gray", JCS_GRAYSCALE, 2, 2, 4);
   save("rgb", JCS_RGB, 1, 1, 0);
+  save("thirds", JCS_YCbCr, 2, 3, 0);
 }
