@@ -45,6 +45,17 @@ data Tables {
   restart_interval: Int = 0,
 }
 
+// What a file's segments say about its colors.
+data ColorHints { is_jfif: Bool = false, adobe_transform: u8? = none }
+
+// Whether the components are red, green and blue, and not luma and chroma. The standard leaves this
+// open, so the hints are tried in libjpeg's order.
+fn ColorHints.is_rgb(self, components: [Component]) -> Bool {
+  if @is_jfif { return false }
+  if @adobe_transform is some(transform) { return transform == 0 }
+  components.map(component => component.id) == "RGB".bytes
+}
+
 pub fn decode(file: [u8]) -> Picture fails Unreadable {
   rest = file.strip_prefix(signature) else fail :unknown_format
   read_segments(rest) catch cursor.Error(_) { fail :truncated }
@@ -52,7 +63,7 @@ pub fn decode(file: [u8]) -> Picture fails Unreadable {
 
 fn read_segments(bytes: [u8]) -> Picture {
   var input = cursor.new(bytes), tables = Tables {}, frame: Frame? = none
-  var is_rgb = false, metadata: [u8] = []
+  var hints = ColorHints {}, metadata: [u8] = []
   loop {
     marker = read_marker(edit input)
     if marker == 0xd9 { break }            // This ends the picture.
@@ -73,14 +84,15 @@ fn read_segments(bytes: [u8]) -> Picture {
       }
       0xdb => tables.read_steps(body)
       0xdd => tables.restart_interval = body.be16(0) else fail Unreadable.damaged("segment")
+      0xe0 if body.starts_with("JFIF\u{0}") => hints.is_jfif = true
       0xe1 if body.strip_prefix("Exif\u{0}\u{0}") is some(tags) => metadata = tags
-      0xee if body.starts_with("Adobe") => is_rgb = body.get(11) == 0
+      0xee if body.starts_with("Adobe") => hints.adobe_transform = body.get(11)
       else => {}
     }
   }
 
   finished = frame else fail Unreadable.damaged("header")
-  exif.upright(finished.picture(is_rgb), metadata)
+  exif.upright(finished.picture(hints.is_rgb(finished.components)), metadata)
 }
 
 // Skips any padding, which some programs leave between segments.

@@ -26,6 +26,30 @@ test "a progressive file has the same pixels as its baseline twin" {
   expect decode(file_named("{name}-progressive.jpg")) == decode(file_named("{name}.jpg"))
 }
 
+test "components named R, G and B need no Adobe segment" {
+  file = file_named("rgb.jpg")
+  expect decode(file.replace("Adobe", "Other")) == decode(file)
+}
+
+test "a JFIF file has luma and chroma, even if an Adobe segment says otherwise" {
+  segment: List<u8> = [0xff, 0xee, 0, 14, 'A', 'd', 'o', 'b', 'e', 0, 100, 0, 0, 0, 0, 0]
+  file = file_named("444.jpg")
+  expect decode(concat([signature, segment, file[2..]])) == decode(file)
+}
+
+test "with neither segment, numbered components are luma and chroma" {
+  file = file_named("444.jpg")
+  expect decode(file.replace("JFIF", "None")) == decode(file)
+}
+
+test "an Adobe segment outranks the components' names" {
+  file = file_named("rgb.jpg")
+  transform_at = (file.find_bytes("Adobe") else panic("libjpeg writes one")) + 11
+  var transformed = copy file
+  transformed[transform_at] = 1
+  expect decode(transformed) != decode(file)
+}
+
 test "a photo that was taken sideways is turned upright" {
   segment: List<u8> = [0xff, 0xe1, 0, 30, 'E', 'x', 'i', 'f', 0, 0]
   tags: List<u8> = ['M', 'M', 0, 42, 0, 0, 0, 8, 0, 1, 1, 0x12, 0, 3, 0, 0, 0, 1, 0, 6, 0, 0]
