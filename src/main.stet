@@ -10,6 +10,9 @@ import ./lettering { FontSize }
 import ./stencil { Backing }
 import ./wording { Wording }
 
+// The claims of write_banner cover the whole program, since nothing else may use a file.
+claim never uses files except [write_banner]
+
 // Puts a headline on the calmest part of a photo, with just enough shading to keep it readable.
 data Options {
   photo: cli.File,                                    // a JPEG, PNG or PPM picture
@@ -59,6 +62,19 @@ fn write_banner(options: Options, format: Lossless) -> Design {
   claim before io.save(_, _, _) { banner.make returned _ }
   claim before io.save(saved, _, _) { io.is_same_file(options.photo.path(), saved) returned false }
   claim never uses files except [files.read, io.save]
+
+  // The banner is made from what was asked for.
+  claim before banner.make(_, request) {
+    Wording(options.lines.join("\n")) returns wording
+      and request == Request {
+        wording,
+        protected: options.keep,
+        ink: options.color,
+        contrast: options.contrast,
+        backing: options.shading,
+        size: options.size,
+      }
+  }
 
   request = Request {
     wording: Wording(options.lines.join("\n")),

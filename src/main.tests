@@ -46,6 +46,37 @@ test "the headline keeps off every protected area" with scenarios {
   })
 }
 
+// Returns how many separate bands of rows have ink, on the night photo.
+fn lines_in(banner: Picture) -> Int {
+  banner.rows.chunks_by(row => row.has(color.white)).count(band => band[0].has(color.white))
+}
+
+test "each LINE starts a line, even if it would fit on the one before" with scenarios {
+  (wording, lines) = each(("'I I I'", 1), ("I 'I I'", 2), ("'I\nI I'", 2), ("I I I", 3))
+  with_photos(() => {
+    expect run_command("night.ppm {wording} -o out.ppm").exit_code == 0
+    expect lines_in(saved("out.ppm")) == lines
+  })
+}
+
+test "the LINEs go from the top down" with scenarios {
+  with_photos(() => {
+    expect run_command("night.ppm I IIII -o out.ppm").exit_code == 0
+    inked =
+      saved("out.ppm").rows.map(row => row.count(pixel => pixel == color.white)).filter(n => n > 0)
+    expect inked[0] < inked[inked.size - 1]
+  })
+}
+
+test "a fixed size is used, and the name decides the format" with scenarios {
+  (name, signature) = each(("out.ppm", "P6"), ("OUT.PNG", "PNG"))
+  with_photos(() => {
+    expect run_command("night.ppm Tea --size 24 -o {name}")
+      == CommandResult { stdout: "size 24 in 8,13,63,34, no shading\n" }
+    expect (read_file_bytes(name) else [])[..4].contains(signature)
+  })
+}
+
 test "a refusal says why, and writes nothing" with scenarios {
   (arguments, message) = each(
     ("gone.ppm Tea", "\"gone.ppm\": no such file or folder"),
