@@ -1,4 +1,5 @@
 import ./color { black, gray, white }
+import ./grid { Grid }
 import ./samples { noise }
 
 fn tea() -> Request {
@@ -65,6 +66,22 @@ test "on a dark photo, only the letters are painted" {
   })
 
   expect photo == original
+}
+
+test "a headline that's drawn to a corner stops a 40th of the shorter side from the edges" {
+  (width, height, margin) = each((200, 119, 2), (120, 200, 3))
+  (is_left, is_top) = (each(true, false), each(true, false))
+
+  // The checks fade toward one corner.
+  var photo = Grid.filled_by(width, height, (x, y) => {
+    across = if is_left { x } else { width - 1 - x }
+    down = if is_top { y } else { height - 1 - y }
+    gray(u8((x + y) % 2 * (across + down) / 2))
+  })
+
+  box = make(edit photo, tea()).headline.box()
+  expect margin == if is_left { box.x } else { width - box.right() }
+  expect margin == if is_top { box.y } else { height - box.bottom() }
 }
 
 test "each refusal leaves the photo as it was" {
