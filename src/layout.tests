@@ -21,6 +21,63 @@ test "it wraps to stay on a calm strip" {
     and layout.box.right() < 110
 }
 
+// Returns a photo that's flat in a strip on the left, and has checks elsewhere.
+fn with_calm_strip(width: Int) -> Picture {
+  Grid.filled_by(240, 200, (x, y) => gray(if x < width { 50 } else { u8((x + y) % 2 * 100) }))
+}
+
+// At size 16, this is 195, 105, 93 and 54 pixels wide on one to four lines.
+const four_words = "Soup Soup and Soup"
+
+test "the three widest wrappings are compared, and no more" {
+  (strip, lines) = each((200, 1), (110, 2), (98, 3), (60, 3))
+  expect lay_out(with_calm_strip(strip), four_words, 16)?.block.lines.size == lines
+}
+
+test "a wrapping with no room doesn't count as one of the three" {
+  in_the_way: List<Rect> = [Rect { x: 180, y: 0, width: 60, height: 200 }]
+  expect lay_out(with_calm_strip(60), four_words, 16, in_the_way)?.block.lines.size == 4
+}
+
+test "a smaller box doesn't win just by having fewer pixels" {
+  // One line takes 145 by 27 pixels, some of them on the busier right. Two take 98 by 52.
+  photo =
+    Grid.filled_by(240, 200, (x, y) => gray(u8((x + y) % 2 * if x < 110 { 100 } else { 115 })))
+  expect lay_out(photo, "Harvest Tea", 20)?.block.lines == ["Harvest", "Tea"]
+}
+
+// The rules in NOTES.md, with each wrapping's place left to `Room.calmest`.
+fn plain_layout(photo: Picture, room: Room, wording: Wording) -> Layout? {
+  busy = placement.busyness(photo)
+  var sizes: List<FontSize> = [max(min(photo.width, photo.height) / 10, 12)]
+  while sizes.last() is some(last) and last > 12 { sizes.push(max(last * 9 / 10, 12)) }
+  for size in sizes {
+    placed = wording.wrappings(99).filter_map(lines => {
+      block = Block(lines)
+      mask = block.mask(size)
+      Layout { block, size, box: try room.calmest(busy, mask.width, mask.height) }
+    })
+
+    if placed.is_empty() { continue }
+    return placed.first_items(3).min_by(layout => {
+      F64(busy.total(layout.box)) / F64(layout.box.width * layout.box.height)
+    })
+  }
+
+  none
+}
+
+type Word = a | tea | supper | thanksgiving
+type Tenth = Int where 0 <= it <= 9
+
+test "it agrees with a plain version" (words: [Word; 4], strengths: [Tenth; 9], kept: [Tenth; 2]) {
+  photo = Grid.filled_by(180, 150, (x, y) => gray(u8((x + y) % 2 * strengths[y / 50 * 3 + x / 60])))
+  area = Rect { x: 18 * kept[0], y: 15 * kept[1], width: 90, height: 120 }
+  room = Room { frame: photo.bounds(), protected: [area] }
+  wording = Wording(words.map(word => word.name).join(" "))
+  expect choose(photo, room, wording, none) == plain_layout(photo, room, wording)
+}
+
 test "it shrinks to get past a protected area, unless its size is fixed" {
   protected: List<Rect> = [Rect { x: 80, y: 0, width: 160, height: 200 }]
   expect lay_out(flat(), "Harvest Supper", none, protected)?.size == 16  // "Harvest" then takes 79.
