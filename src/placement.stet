@@ -7,10 +7,68 @@ import ./summed_area { SummedArea }
 // are spread over many pixels and next-door pixels differ mostly by grain, so it's also compared
 // with pixels that are a 200th of the photo away.
 pub fn busyness(photo: Picture) -> SummedArea {
+  claim is_measured(photo, result)
+
   reach = max(min(photo.width, photo.height) / 200, 1)
-  SummedArea(photo.width, photo.height, (x, y) => {
+  table = SummedArea(photo.width, photo.height, (x, y) => {
     u32(change_over(photo, x, y, 1) + change_over(photo, x, y, reach))
   })
+
+  proof pixels_add_up(photo, table)
+  table
+}
+
+// Whether the table gives the true busyness of every box in the photo.
+pub spec fn is_measured(photo: Picture, table: SummedArea) -> Bool {
+  every box: Rect {
+    if box.right() <= photo.width and box.bottom() <= photo.height {
+      table.sum_in(box) == busyness_in(photo, box)
+    }
+  }
+}
+
+// What "calm" means in the claims. It shares nothing with the code that measures it.
+pub spec fn busyness_in(photo: Picture, box: Rect) -> Int {
+  opaque
+  range_list(box.y, box.bottom()).sum(y => busyness_along(photo, y, box.x, box.right()))
+}
+
+spec fn busyness_along(photo: Picture, y: Int, left: Int, right: Int) -> Int {
+  range_list(left, right).sum(x => busyness_at(photo, x, y))
+}
+
+spec fn busyness_at(photo: Picture, x: Int, y: Int) -> Int {
+  if not (0 <= x < photo.width and 0 <= y < photo.height) { return 0 }
+  far = max(min(photo.width, photo.height) / 200, 1)
+  here = photo.rows[y][x]
+  change(here, photo.rows[y][min(x + 1, photo.width - 1)])
+    + change(here, photo.rows[min(y + 1, photo.height - 1)][x])
+    + change(here, photo.rows[y][min(x + far, photo.width - 1)])
+    + change(here, photo.rows[min(y + far, photo.height - 1)][x])
+}
+
+spec fn change(a: Rgb, b: Rgb) -> Int {
+  (a.red - b.red) * (a.red - b.red)
+    + (a.green - b.green) * (a.green - b.green)
+    + (a.blue - b.blue) * (a.blue - b.blue)
+}
+
+proof fn pixels_add_up(photo: Picture, table: SummedArea) {
+  require every y in 0..photo.height {
+    every x in 0..photo.width { table.pixel(x, y) == busyness_at(photo, x, y) }
+  }
+
+  claim is_measured(photo, table)
+
+  prove every box: Rect {
+    if box.right() <= photo.width and box.bottom() <= photo.height {
+      table.sum_in(box) == busyness_in(photo, box)
+    }
+  } by {
+    prove every y in box.y..box.bottom() {
+      table.row_sum(y, box.x, box.right()) == busyness_along(photo, y, box.x, box.right())
+    }
+  }
 }
 
 inline fn change_over(photo: Picture, x: Int, y: Int, step: Int) -> Int {
@@ -50,7 +108,7 @@ pub fn Room.calmest(self, busy: SummedArea, width: Length, height: Length) -> Re
   var best: Rect? = none, least = 0
   for y in @frame.y..@frame.bottom() - height + 1 {
     invariant if best is some(box) {
-      @is_free(box) and box.width == width and box.height == height and least == busy.total(box)
+      @is_free(box) and box.width == width and box.height == height and least == busy.sum_in(box)
     }
 
     invariant @is_best_before(@frame.x, y, width, height, best, busy)
@@ -76,8 +134,8 @@ pub fn Room.calmest(self, busy: SummedArea, width: Length, height: Length) -> Re
   best
 }
 
-spec fn is_as_calm(best: Rect?, other: Rect, busy: SummedArea) -> Bool {
-  best is some(box) and busy.total(box) <= busy.total(other)
+pub spec fn is_as_calm(best: Rect?, other: Rect, busy: SummedArea) -> Bool {
+  best is some(box) and busy.sum_in(box) <= busy.sum_in(other)
 }
 
 // Whether `best` is as calm as every free box that comes before x and y in reading order.
