@@ -11,19 +11,73 @@ const wrappings_compared = 3
 // `box` is where the block's mask goes, at this size.
 pub data Layout { block: Block, size: FontSize, box: Rect }
 
-pub spec fn Layout.fits(self, room: Room) -> Bool {
-  room.is_free(@box) and @block.extent(@size) == (@box.width, @box.height)
+pub spec fn Layout.fits(self, room: Room) -> Bool { can_go_in(@block, @size, @box, room) }
+
+spec fn can_go_in(block: Block, size: FontSize, box: Rect, room: Room) -> Bool {
+  room.is_free(box) and box.width == block.width_at(size) and box.height == block.height_at(size)
+}
+
+spec fn has_room(block: Block, size: FontSize, room: Room) -> Bool {
+  any box: Rect { can_go_in(block, size, box, room) }
+}
+
+pub spec fn none_has_room(blocks: [Block], size: FontSize, room: Room) -> Bool {
+  every block in blocks { not has_room(block, size, room) }
+}
+
+// Whether there's no calmer free place for a box of the same shape.
+pub spec fn Layout.is_in_calmest_place(self, busy: SummedArea, room: Room) -> Bool {
+  every other: Rect {
+    if other.width == @box.width and other.height == @box.height and room.is_free(other) {
+      busy.sum_in(@box) <= busy.sum_in(other)
+    }
+  }
+}
+
+// Whether none of the first three blocks that have room could go anywhere calmer for its area.
+pub spec fn Layout.is_calmest_of(self, blocks: [Block], busy: SummedArea, room: Room) -> Bool {
+  every at in 0..blocks.size {
+    if blocks[..at].count(block => has_room(block, @size, room)) < 3 {
+      @is_as_calm_as(blocks[at], busy, room)
+    }
+  }
+}
+
+spec fn Layout.is_as_calm_as(self, block: Block, busy: SummedArea, room: Room) -> Bool {
+  every other: Rect {
+    if can_go_in(block, @size, other, room) {
+      busy.sum_in(@box) * (other.width * other.height)
+        <= busy.sum_in(other) * (@box.width * @box.height)
+    }
+  }
+}
+
+// Returns the wording's wrappings, widest first, apart from those that are too tall at any size.
+pub fn blocks_for(wording: Wording, photo_height: Length) -> List<Block> {
+  wording.wrappings(photo_height / min_size).map(lines => Block(lines))
 }
 
 // Returns none if there's no room for the wording. With no fixed size, it starts at a tenth of the
 // photo's shorter side, and shrinks only until there's room.
 pub fn choose(photo: Picture, room: Room, wording: Wording, fixed_size: FontSize?) -> Layout? {
   claim if result is some(layout) { layout.fits(room) }
+  claim if result is some(layout) and fixed_size is some(size) { layout.size == size }
+  claim if placement.busyness(photo) returns busy
+      and blocks_for(wording, photo.height) returns blocks {
+    match result {
+      some(layout) => blocks.has(layout.block)
+        and layout.is_in_calmest_place(busy, room)
+        and layout.is_calmest_of(blocks, busy, room)
+      none => none_has_room(blocks, fixed_size else min_size, room)
+    }
+  }
 
   busy = placement.busyness(photo)
-  blocks = wording.wrappings(photo.height / min_size).map(lines => Block(lines))
+  blocks = blocks_for(wording, photo.height)
   var size = fixed_size else max(min(photo.width, photo.height) / 10, min_size)
   loop {
+    invariant if fixed_size is some(fixed) { size == fixed }
+
     found = calmest_wrapping(busy, room, blocks, size)
     if found is not none or fixed_size is not none or size == min_size { return found }
     size = max(size * 9 / 10, min_size)
@@ -31,20 +85,109 @@ pub fn choose(photo: Picture, room: Room, wording: Wording, fixed_size: FontSize
 }
 
 fn calmest_wrapping(busy: SummedArea, room: Room, blocks: [Block], size: FontSize) -> Layout? {
-  claim if result is some(layout) { layout.fits(room) }
-
-  var candidates = List<Layout>()
-  for block in blocks {
-    invariant every layout in candidates { layout.fits(room) }
-
-    (width, height) = block.extent(size)
-    if width > room.frame.width or height > room.frame.height { continue }
-    box = room.calmest(busy, width, height) else continue
-    candidates.push(Layout { block, size, box })
-    if candidates.size == wrappings_compared { break }
+  claim if result is some(layout) {
+    layout.fits(room) and layout.size == size and blocks.has(layout.block)
   }
 
-  candidates.min_by(
-    layout => F64(busy.total(layout.box)) / F64(layout.box.width * layout.box.height)
-  )
+  claim if result is some(layout) { layout.is_in_calmest_place(busy, room) }
+  claim if result is some(layout) { layout.is_calmest_of(blocks, busy, room) }
+  claim if result is none { none_has_room(blocks, size, room) }
+
+  var best: Layout? = none, compared = 0
+  for at, block in blocks {
+    invariant compared == blocks[..at].count(each => has_room(each, size, room)) and compared < 3
+    invariant if best is some(layout) {
+      layout.fits(room) and layout.size == size and blocks.has(layout.block)
+    }
+
+    invariant if best is some(layout) { layout.is_in_calmest_place(busy, room) }
+    invariant if best is some(layout) {
+      every i in 0..at { layout.is_as_calm_as(blocks[i], busy, room) }
+    }
+
+    invariant if best is none { none_has_room(blocks[..at], size, room) }
+
+    layout = placed(busy, room, block, size) else continue
+    if best is some(rival) and not is_calmer(layout.box, rival.box, busy) {
+      proof calmer_still(rival, layout, block, busy, room)
+    } else {
+      proof if best is some(rival) {
+        prove every i in 0..at { layout.is_as_calm_as(blocks[i], busy, room) } by {
+          calmer_still(layout, rival, blocks[i], busy, room)
+        }
+      }
+
+      best = layout
+    }
+
+    compared += 1
+    if compared == wrappings_compared {
+      prove every i in at + 1..blocks.size {
+        blocks[..i].count(each => has_room(each, size, room)) >= 3
+      }
+
+      break
+    }
+  }
+
+  best
+}
+
+// Returns the block in the calmest place that it has at this size.
+fn placed(busy: SummedArea, room: Room, block: Block, size: FontSize) -> Layout? {
+  claim (result is not none) == has_room(block, size, room)
+  claim if result is some(layout) {
+    layout.fits(room) and layout.size == size and layout.block == block
+  }
+
+  claim if result is some(layout) {
+    layout.is_in_calmest_place(busy, room) and layout.is_as_calm_as(block, busy, room)
+  }
+
+  (width, height) = block.extent(size)
+  if width > room.frame.width or height > room.frame.height { return none }
+  Layout { block, size, box: try room.calmest(busy, width, height) }
+}
+
+// Compares two boxes' busyness for their areas, with no rounding.
+fn is_calmer(box: Rect, rival: Rect, busy: SummedArea) -> Bool {
+  claim result
+    == (busy.sum_in(box) * (rival.width * rival.height)
+      < busy.sum_in(rival) * (box.width * box.height))
+
+  i128(busy.total(box)) * (rival.width * rival.height)
+    < i128(busy.total(rival)) * (box.width * box.height)
+}
+
+proof fn calmer_still(first: Layout, second: Layout, block: Block, busy: SummedArea, room: Room) {
+  require first.size == second.size, second.box.width > 0, second.box.height > 0
+  require second.is_as_calm_as(block, busy, room)
+  require busy.sum_in(first.box) * (second.box.width * second.box.height)
+    <= busy.sum_in(second.box) * (first.box.width * first.box.height)
+  claim first.is_as_calm_as(block, busy, room)
+
+  prove every other: Rect {
+    if can_go_in(block, first.size, other, room) {
+      busy.sum_in(first.box) * (other.width * other.height)
+        <= busy.sum_in(other) * (first.box.width * first.box.height)
+    }
+  } by {
+    ratios_chain(
+      busy.sum_in(first.box),
+      first.box.width * first.box.height,
+      busy.sum_in(second.box),
+      second.box.width * second.box.height,
+      busy.sum_in(other),
+      other.width * other.height,
+    )
+  }
+}
+
+// If a/b <= c/d and c/d <= e/f, then a/b <= e/f.
+proof fn ratios_chain(a: Int, b: Int, c: Int, d: Int, e: Int, f: Int) {
+  require b >= 0, d > 0, f >= 0, a * d <= c * b, c * f <= e * d
+  claim a * f <= e * b
+
+  prove a * d * f <= c * b * f
+  prove c * f * b <= e * d * b
 }

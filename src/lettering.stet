@@ -9,6 +9,7 @@ pub type FontSize = Int where min_size <= it < 1 << 31
 
 // Centered lines, and the tightest box around their ink, in the font's dots.
 pub type Block { pub readonly lines: List<Text>, left: Int, top: Int, right: Int, bottom: Int }
+  where left <= right, top <= bottom
 
 // The lines have to be one of a Wording's wrappings.
 pub fn Block.new(take lines: List<Text>) -> Block {
@@ -40,8 +41,16 @@ fn each_glyph(lines: [Text], visit: fn(Glyph, Int, Int)) {
 // The clear space around the letters in a mask, which shading may fill.
 pub fn padding(size: FontSize) -> Int { size / 3 }
 
+// The size of the headline's box: the ink, in whole pixels, with a third of the size on each side.
+pub spec fn Block.width_at(self, size: Int) -> Int { box_side(@right - @left, size) }
+pub spec fn Block.height_at(self, size: Int) -> Int { box_side(@bottom - @top, size) }
+
+spec fn box_side(dots: Int, size: Int) -> Int { (dots * size + em - 1) / em + size / 3 * 2 }
+
 // Returns the width and height of `mask(size)`, without drawing it.
 pub fn Block.extent(self, size: FontSize) -> (Int, Int) {
+  claim result.0 == @width_at(size) and result.1 == @height_at(size)
+
   (padded_pixels(@right - @left, size), padded_pixels(@bottom - @top, size))
 }
 
@@ -51,7 +60,7 @@ fn padded_pixels(dots: Int, size: FontSize) -> Int {
 
 // Scaling is exact, because it measures in a unit of which a dot has `size` and a pixel has `em`.
 pub fn Block.mask(self, size: FontSize) -> Mask {
-  claim @extent(size) == (result.width, result.height)
+  claim result.width == @width_at(size) and result.height == @height_at(size)
 
   (width, height) = @extent(size)
   var inked = List.filled(width * height, u32(0))
