@@ -52,9 +52,20 @@ spec fn Layout.is_as_calm_as(self, block: Block, busy: SummedArea, room: Room) -
   }
 }
 
+// Whether the size is a tenth of the photo's shorter side, or else within a tenth of the largest
+// below that to have room.
+pub spec fn Layout.is_nearly_largest(self, blocks: [Block], shorter_side: Int, room: Room) -> Bool {
+  @size <= max(shorter_side / 10, 12) and every larger: FontSize {
+    if larger <= shorter_side / 10 and larger * 9 / 10 > @size {
+      none_has_room(blocks, larger, room)
+    }
+  }
+}
+
 // Returns the wording's wrappings, widest first, apart from those that are too tall at any size.
 pub fn blocks_for(wording: Wording, photo_height: Length) -> List<Block> {
-  wording.wrappings(photo_height / min_size).map(lines => Block(lines))
+  // Lines are over `min_size` apart, but the first and the last may have very little ink.
+  wording.wrappings(photo_height / min_size + 1).map(lines => Block(lines))
 }
 
 // Returns none if there's no room for the wording. With no fixed size, it starts at a tenth of the
@@ -68,8 +79,16 @@ pub fn choose(photo: Picture, room: Room, wording: Wording, fixed_size: FontSize
       some(layout) => blocks.has(layout.block)
         and layout.is_in_calmest_place(busy, room)
         and layout.is_calmest_of(blocks, busy, room)
-      none => none_has_room(blocks, fixed_size else min_size, room)
+      none => every size: FontSize {
+        if size >= (fixed_size else min_size) { none_has_room(blocks, size, room) }
+      }
     }
+  }
+
+  claim if result is some(layout)
+      and fixed_size is none
+      and blocks_for(wording, photo.height) returns blocks {
+    layout.is_nearly_largest(blocks, min(photo.width, photo.height), room)
   }
 
   busy = placement.busyness(photo)
@@ -77,8 +96,24 @@ pub fn choose(photo: Picture, room: Room, wording: Wording, fixed_size: FontSize
   var size = fixed_size else max(min(photo.width, photo.height) / 10, min_size)
   loop {
     invariant if fixed_size is some(fixed) { size == fixed }
+    invariant if fixed_size is none { size <= max(min(photo.width, photo.height) / 10, 12) }
+    invariant if fixed_size is none {
+      every larger: FontSize {
+        if larger <= min(photo.width, photo.height) / 10 and larger * 9 / 10 > size {
+          none_has_room(blocks, larger, room)
+        }
+      }
+    }
 
     found = calmest_wrapping(busy, room, blocks, size)
+    prove if found is none {
+      every larger: FontSize {
+        if larger >= size { none_has_room(blocks, larger, room) }
+      }
+    } by {
+      no_room_when_larger(blocks, size, room)
+    }
+
     if found is not none or fixed_size is not none or size == min_size { return found }
     size = max(size * 9 / 10, min_size)
   }
@@ -190,4 +225,34 @@ proof fn ratios_chain(a: Int, b: Int, c: Int, d: Int, e: Int, f: Int) {
 
   prove a * d * f <= c * b * f
   prove c * f * b <= e * d * b
+}
+
+proof fn no_room_when_larger(blocks: [Block], size: FontSize, room: Room) {
+  require none_has_room(blocks, size, room)
+  claim every larger: FontSize {
+    if larger >= size { none_has_room(blocks, larger, room) }
+  }
+
+  prove every larger: FontSize {
+    if larger >= size { none_has_room(blocks, larger, room) }
+  } by {
+    prove every block in blocks { not has_room(block, larger, room) } by {
+      prove every box: Rect { not can_go_in(block, larger, box, room) } by {
+        if can_go_in(block, larger, box, room) { shrinks_in_place(block, size, larger, box, room) }
+      }
+    }
+  }
+}
+
+proof fn shrinks_in_place(block: Block, size: FontSize, larger: FontSize, box: Rect, room: Room) {
+  require size <= larger, can_go_in(block, larger, box, room)
+  claim has_room(block, size, room)
+
+  lettering.grows_with_size(block, size, larger)
+  prove can_go_in(
+    block,
+    size,
+    Rect { ..box, width: block.width_at(size), height: block.height_at(size) },
+    room,
+  )
 }

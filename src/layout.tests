@@ -84,6 +84,11 @@ test "it shrinks to get past a protected area, unless its size is fixed" {
   expect lay_out(flat(), "Harvest Supper", 20, protected) is none
 }
 
+test "low marks fit in a photo that's shorter than their lines" {
+  expect lay_out(noise(60, 11, 0), "...", none)?.box.height == 11
+  expect lay_out(noise(60, 23, 0), ".\n'", none) is some(layout) and layout.box.height <= 23
+}
+
 test "there may be no room at any size" {
   expect lay_out(flat(), "Tea", none, [flat().bounds()]) is none
   expect lay_out(flat(), "m".repeat(40), none) is none

@@ -47,6 +47,12 @@ pub spec fn Block.height_at(self, size: Int) -> Int { box_side(@bottom - @top, s
 
 spec fn box_side(dots: Int, size: Int) -> Int { (dots * size + em - 1) / em + size / 3 * 2 }
 
+pub proof fn grows_with_size(block: Block, size: FontSize, larger: FontSize) {
+  require size <= larger
+  claim 0 < block.width_at(size) <= block.width_at(larger)
+  claim 0 < block.height_at(size) <= block.height_at(larger)
+}
+
 // Returns the width and height of `mask(size)`, without drawing it.
 pub fn Block.extent(self, size: FontSize) -> (Int, Int) {
   claim result.0 == @width_at(size) and result.1 == @height_at(size)
