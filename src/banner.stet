@@ -1,10 +1,10 @@
 // Turns a photo into a banner.
 import ./color { Contrast, Rgb }
-import ./grid { Picture, Rect }
-import ./layout { Layout }
-import ./lettering { FontSize }
+import ./grid { Length, Picture, Rect }
+import ./layout { Layout, blocks_for, none_has_room }
+import ./lettering { FontSize, min_size }
 import ./painting { Headline, Shade }
-import ./placement { Room }
+import ./placement { Room, busyness, busyness_in }
 import ./stencil { Backing }
 import ./wording { Wording }
 
@@ -18,7 +18,7 @@ pub data Request {
 }
 
 // What was painted.
-pub data Design { size: FontSize, headline: Headline, shade: Shade }
+pub data Design { layout: Layout, headline: Headline, shade: Shade }
 
 pub type Refusal = area_outside(area: Rect, photo: Rect) | no_room | contrast_out_of_reach
 
@@ -60,23 +60,78 @@ pub fn make(edit photo: Picture, request: Request) -> Design fails Refusal {
     }
   }
 
+  // The headline is in a free place, and no other is calmer.
+  claim if succeeds {
+    result.headline.box() == result.layout.box
+      and request.allows(result.layout.box, photo.width, photo.height)
+  }
+
+  claim if succeeds {
+    every other: Rect {
+      if other.width == result.layout.box.width
+          and other.height == result.layout.box.height
+          and request.allows(other, photo.width, photo.height) {
+        busyness_in(old photo, result.layout.box) <= busyness_in(old photo, other)
+      }
+    }
+  }
+
+  // Its size and its line breaks are chosen by the rules in NOTES.md.
+  claim if succeeds and request.size is some(size) { result.layout.size == size }
+  claim if succeeds
+      and blocks_for(request.wording, photo.height) returns blocks
+      and busyness(old photo) returns busy {
+    blocks.has(result.layout.block)
+      and result.layout.is_calmest_of(blocks, busy, request.room(photo.width, photo.height))
+      and (request.size is not none
+        or result.layout.is_nearly_largest(
+          blocks,
+          min(photo.width, photo.height),
+          request.room(photo.width, photo.height),
+        ))
+  }
+
+  // Each refusal is true.
+  claim (fails :area_outside(_, _))
+    == request.protected.any(area => not area.overlaps((old photo).bounds()))
+  claim if fails :no_room and blocks_for(request.wording, photo.height) returns blocks {
+    every size: FontSize {
+      if size >= (request.size else min_size) {
+        none_has_room(blocks, size, request.room(photo.width, photo.height))
+      }
+    }
+  }
+
+  claim if fails :contrast_out_of_reach {
+    every behind: Rgb { not request.contrast.is_met(request.ink, behind) }
+  }
+
   // Such an area is a slip, and whatever it was meant for would be left unprotected.
   if request.protected.first_where(area => not area.overlaps(photo.bounds())) is some(area) {
     fail :area_outside(area, photo.bounds())
   }
 
-  room = Room { frame: inside_margin(photo), protected: request.protected }
-  Layout { block, size, box } =
-    layout.choose(photo, room, request.wording, request.size) else fail :no_room
+  room = request.room(photo.width, photo.height)
+  chosen = layout.choose(photo, room, request.wording, request.size) else fail :no_room
+  Layout { block, size, box } = chosen
   stencil = request.backing.around(block.mask(size), size)
   headline = Headline { stencil, x: box.x, y: box.y, ink: request.ink, contrast: request.contrast }
   shade = headline.lightest_shade(photo) else fail :contrast_out_of_reach
   headline.paint(edit photo, shade)
-  Design { size, headline, shade }
+  Design { layout: chosen, headline, shade }
 }
 
 // The calmest place is often a corner, where a headline would look cramped without a margin.
-fn inside_margin(photo: Picture) -> Rect {
-  margin = min(photo.width, photo.height) / 40
-  Rect { x: margin, y: margin, width: photo.width - 2 * margin, height: photo.height - 2 * margin }
+fn Request.room(self, width: Length, height: Length) -> Room {
+  claim every box: Rect { result.is_free(box) == @allows(box, width, height) }
+
+  margin = min(width, height) / 40
+  frame = Rect { x: margin, y: margin, width: width - 2 * margin, height: height - 2 * margin }
+  Room { frame, protected: @protected }
+}
+
+// Whether a box is off every protected area, and a 40th of the shorter side from a photo's edges.
+spec fn Request.allows(self, box: Rect, width: Int, height: Int) -> Bool {
+  nearest_edge = min(min(box.x, width - box.x - box.width), min(box.y, height - box.y - box.height))
+  nearest_edge >= min(width, height) / 40 and every area in @protected { not area.overlaps(box) }
 }

@@ -95,3 +95,9 @@ pub fn Contrast.is_met(self, ink: Rgb, behind: Rgb) -> Bool {
   (a, b) = (ink.luminance() + flare, behind.luminance() + flare)
   100 * max(a, b) >= @hundredths * min(a, b)
 }
+
+pub proof fn extremes_contrast_most(contrast: Contrast, ink: Rgb) {
+  claim every behind: Rgb {
+    if contrast.is_met(ink, behind) { contrast.is_met(ink, black) or contrast.is_met(ink, white) }
+  }
+}

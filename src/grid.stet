@@ -19,6 +19,14 @@ pub fn Rect.contains(self, x: Int, y: Int) -> Bool {
 }
 
 pub fn Rect.overlaps(self, other: Rect) -> Bool {
+  // The claims on free places rest on this.
+  claim result == any x: Int {
+    any y: Int { @contains(x, y) and other.contains(x, y) }
+  }
+
+  spec (x, y) = (max(@x, other.x), max(@y, other.y))
+  prove (@contains(x, y) and other.contains(x, y))
+    == (x < min(@right(), other.right()) and y < min(@bottom(), other.bottom()))
   max(@x, other.x) < min(@right(), other.right())
     and max(@y, other.y) < min(@bottom(), other.bottom())
 }

@@ -101,5 +101,5 @@ fn summary(design: Design, backing: Backing) -> Text {
     "{shade.tone.name} {backing.name} at opacity {shade.opacity}/255"
   }
 
-  "size {design.size} in {design.headline.box()}, {shading}"
+  "size {design.layout.size} in {design.headline.box()}, {shading}"
 }

@@ -63,6 +63,15 @@ pub fn Headline.lightest_shade(self, photo: Picture) -> Shade? {
     if @reads(photo, other) { result is some(shade) and shade.opacity <= other.opacity }
   }
 
+  claim if result is none {
+    every behind: Rgb { not @contrast.is_met(@ink, behind) }
+  }
+
+  // At full opacity, the photo makes no difference.
+  proof color.extremes_contrast_most(@contrast, @ink)
+  prove if @contrast.is_met(@ink, black) { @reads(photo, Shade { tone: :dark, opacity: 255 }) }
+  prove if @contrast.is_met(@ink, white) { @reads(photo, Shade { tone: :pale, opacity: 255 }) }
+
   var hardest_row = 0
   for opacity in 0..256 {
     invariant every other: Shade {
