@@ -22,13 +22,31 @@ type Word { text: Text, width: Int }
 const space_width = width_of(" ") catch _ { panic("the font has a space") }
 
 pub fn Wording.new(text: Str) -> Wording fails Unprintable {
+  // The paragraphs are the text's lines, with each of their words.
+  claim if succeeds and unicode.nfc(unicode.trim(text)) returns composed {
+    result.paragraphs.size == composed.lines().size and every at, line in composed.lines() {
+      result.paragraphs[at].map(word => word.text) == line.word_list()
+    }
+  }
+
   // Some keyboards send an accent as a character of its own, but the font has whole letters.
   composed = unicode.nfc(unicode.trim(text))
   if composed.is_empty() { fail :blank }
-  Wording { paragraphs: composed.lines().map(line => line.words().map(word_of)) }
+  Wording { paragraphs: composed.lines().map(words_of) }
 }
 
-fn word_of(text: Str) -> Word { Word { text, width: width_of(text) } }
+fn words_of(line: Str) -> List<Word> {
+  claim if succeeds { result.map(word => word.text) == line.word_list() }
+
+  var words = List<Word>()
+  for text in line.words() {
+    invariant words.map(word => word.text) + _rest.remaining() == line.word_list()
+
+    words.push(Word { text, width: width_of(text) })
+  }
+
+  words
+}
 
 fn width_of(text: Str) -> Int {
   var width = 0
@@ -40,19 +58,34 @@ fn width_of(text: Str) -> Int {
   width
 }
 
+// Whether the lines have all of the words, in order, and each paragraph starts a line.
+pub spec fn Wording.is_spelled_by(self, lines: [Text]) -> Bool { spells(lines, @paragraphs) }
+
+spec fn spells(lines: [Text], paragraphs: [List<Word>]) -> Bool {
+  last = paragraphs.last() else return lines.size == 0
+  any start in 0..lines.size {
+    lines[start..].join(" ") == spaced(last)
+      and spells(lines[..start], paragraphs[..paragraphs.size - 1])
+  }
+}
+
+spec fn spaced(words: [Word]) -> [u8] { words.map(word => word.text).join(" ") }
+
 // Returns the narrowest wrapping for each number of lines up to `max_lines`, widest first. One that
 // would take more lines without being narrower is left out. Words are never split.
 pub fn Wording.wrappings(self, max_lines: Int) -> List<List<Text>> {
+  claim every lines in result { @is_spelled_by(lines) }
+
   widths = @paragraphs.flat_map(words => words.map(word => word.width))
   widest_word = widths.max() else panic("a wording isn't blank")
   var found = List<List<Text>>(), limit = widths.sum() + widths.size * space_width
   while limit >= widest_word {
+    invariant every lines in found { @is_spelled_by(lines) }
+
     line_count = @line_count(limit)
     if line_count > max_lines { break }
     narrowest = @narrowest_limit(line_count, widest_word, limit)
-    var lines = List<Text>()
-    @each_line(narrowest, words => lines.push(words.map(word => word.text).join(" ")))
-    found.push(lines)
+    found.push(@wrapped(narrowest))
     limit = narrowest - 1
   }
 
@@ -72,23 +105,77 @@ fn Wording.narrowest_limit(self, line_count: Int, least: Int, most: Int) -> Int 
 
 fn Wording.line_count(self, limit: Int) -> Int {
   var count = 0
-  @each_line(limit, _ => { count += 1 })
+  for words in @paragraphs {
+    var end = line_end(words, 0, limit)
+    count += 1
+    while end < words.size {
+      end = line_end(words, end, limit)
+      count += 1
+    }
+  }
+
   count
 }
 
-// Fills each line with as many words as fit in `limit`.
-fn Wording.each_line(self, limit: Int, visit: fn([Word])) {
-  for words in @paragraphs {
-    var start = 0, used = 0
-    for at, word in words {
-      if at > start and used + word.width > limit {
-        visit(words[start..at])
-        (start, used) = (at, 0)
-      }
+fn Wording.wrapped(self, limit: Int) -> List<Text> {
+  claim @is_spelled_by(result)
 
-      used += word.width + space_width
-    }
+  var lines = List<Text>()
+  for at, words in @paragraphs {
+    invariant spells(lines, @paragraphs[..at])
 
-    visit(words[start..])
+    spec earlier = lines
+    lines.append(wrap(words, limit))
+    prove lines[..earlier.size] == earlier and lines[earlier.size..].join(" ") == spaced(words)
+    prove @paragraphs[..at + 1][..at] == @paragraphs[..at]
   }
+
+  lines
+}
+
+// A paragraph with no words still takes a line.
+fn wrap(words: [Word], limit: Int) -> List<Text> {
+  claim result.size > 0 and result.join(" ") == spaced(words)
+
+  var end = line_end(words, 0, limit)
+  var lines: List<Text> = [line_of(words[..end])]
+  while end < words.size {
+    invariant 0 <= end <= words.size and (end > 0 or words.size == 0)
+    invariant lines.size > 0 and lines.join(" ") == spaced(words[..end])
+
+    start = end
+    end = line_end(words, start, limit)
+    lines.push(line_of(words[start..end]))
+    proof spaced_in_two(words, start, end)
+  }
+
+  lines
+}
+
+fn line_of(words: [Word]) -> Text {
+  claim result == spaced(words)
+
+  words.map(word => word.text).join(" ")
+}
+
+// Returns where a line ends that takes as many words as fit in `limit`, and always the first.
+fn line_end(words: [Word], start: Int, limit: Int) -> Int {
+  require 0 <= start <= words.size
+  claim min(start + 1, words.size) <= result <= words.size
+
+  var used = 0
+  for at in start..words.size {
+    if at > start and used + words[at].width > limit { return at }
+    used += words[at].width + space_width
+  }
+
+  words.size
+}
+
+proof fn spaced_in_two(words: [Word], middle: Int, end: Int) {
+  require 0 < middle < end <= words.size
+  decreases end
+  claim spaced(words[..end]) == spaced(words[..middle]) + " " + spaced(words[middle..end])
+
+  if end > middle + 1 { spaced_in_two(words, middle, end - 1) }
 }

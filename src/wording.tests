@@ -18,6 +18,8 @@ expect Wording("Fe\u{302}te").wrappings(9) == [["F\u{ea}te"]]
 expect Wording(each("", " \n", "\u{a0}")) fails :blank
 expect Wording("Party 🎉") fails :not_in_font('🎉')
 
+expect Wording("a\nb c\nd").wrappings(9) == [["a", "b c", "d"], ["a", "b", "c", "d"]]
+
 type Sample = a | tea | supper | thanksgiving
 
 test "every wrapping has all of the words, in order" (first: Sample, rest: List<Sample>) {
@@ -25,4 +27,30 @@ test "every wrapping has all of the words, in order" (first: Sample, rest: List<
   wrappings = Wording(text).wrappings(99)
   expect wrappings[0] == [text]
   for lines in wrappings { expect lines.join(" ") == text }
+}
+
+fn widest(lines: [Text]) -> Int { lines.map(width_of).max() else 0 }
+
+// The bits of `breaks` say which of the spaces become line breaks.
+fn broken(words: [Text], breaks: Int) -> List<Text> {
+  var lines: List<Text> = [words[0]]
+  for at, word in words[1..] {
+    if (breaks >> at) & 1 == 1 { lines.push(word) } else { lines[lines.size - 1] += " {word}" }
+  }
+
+  lines
+}
+
+test "no other line breaks are narrower, unless they take more lines" (samples: [Sample; 6]) {
+  words: List<Text> = samples.map(word => word.name)
+  wrappings = Wording(words.join(" ")).wrappings(6)
+  for breaks in 0..1 << 5 {
+    other = broken(words, breaks)
+    expect wrappings.any(lines => lines.size <= other.size and widest(lines) <= widest(other))
+  }
+
+  for at in 1..wrappings.size {
+    expect wrappings[at].size > wrappings[at - 1].size
+      and widest(wrappings[at]) < widest(wrappings[at - 1])
+  }
 }
