@@ -48,17 +48,20 @@ pub fn glyph(character: Char) -> Glyph? { glyphs.get(character) }
 
 pub fn Glyph.is_blank(self) -> Bool { @height == 0 }
 
-// Visits rectangles that together cover each of the bitmap's inked dots once.
-pub fn Glyph.each_run(self, visit: fn(Rect)) {
-  var at = @bands_at, y = 0
-  while y < @height {
+// Returns rectangles that together cover each inked dot of a character's bitmap once.
+pub fn runs_of(character: Char) -> List<Rect>? {
+  shape = try glyph(character)
+  var found = List<Rect>(), at = shape.bands_at, y = 0
+  while y < shape.height {
     (rows, runs) = (file[at], file[at + 1])
     at += 2
     for _ in 0..runs {
-      visit(Rect { x: file[at], y, width: file[at + 1] - file[at], height: rows })
+      found.push(Rect { x: file[at], y, width: file[at + 1] - file[at], height: rows })
       at += 2
     }
 
     y += rows
   }
+
+  found
 }

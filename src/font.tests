@@ -7,10 +7,10 @@ test "it has what a notice is likely to need" {
 test "every run is inside its glyph, and only spaces are blank" {
   for character, shape in glyphs {
     var ink = 0
-    shape.each_run(run => {
+    for run in runs_of(character) else panic("it's in the font") {
       expect run.right() <= shape.width and run.bottom() <= shape.height
       ink += run.width * run.height
-    })
+    }
 
     expect (ink == 0) == shape.is_blank()
     expect shape.is_blank() == (character is ' ' | '\u{a0}')
@@ -18,8 +18,5 @@ test "every run is inside its glyph, and only spaces are blank" {
 }
 
 test "a capital I is one bar" {
-  shape = glyph('I') else panic("the font has ASCII")
-  var runs = List<Rect>()
-  shape.each_run(run => runs.push(run))
-  expect runs == [Rect { x: 0, y: 0, width: 38, height: 146 }]
+  expect runs_of('I') == [Rect { x: 0, y: 0, width: 38, height: 146 }]
 }

@@ -1,6 +1,8 @@
 // Sets lines of text in the bitmap font, and scales them into a mask of any size.
+part lettering_mask
+
 import ./font { Glyph, em }
-import ./grid { Grid, Mask }
+import ./grid { Grid, Mask, Rect }
 
 // The font's size in pixels. Below the least, some letters would have no solid pixel, and so
 // nothing that the rule on contrast covers.
@@ -15,27 +17,49 @@ pub type Block { pub readonly lines: List<Text>, left: Int, top: Int, right: Int
 pub fn Block.new(take lines: List<Text>) -> Block {
   var left = Int.max_value(), top = Int.max_value()
   var right = Int.min_value(), bottom = Int.min_value()
-  each_glyph(lines, (glyph, x, y) => {
-    (left, top) = (min(left, x), min(top, y))
-    (right, bottom) = (max(right, x + glyph.width), max(bottom, y + glyph.height))
-  })
+  for number, line in lines {
+    characters = line.char_list()
+    for at, pen in pens(characters) {
+      glyph = glyph_of(characters[at])
+      if glyph.is_blank() { continue }
+      (x, y) = (pen + glyph.left, number * font.line_height + glyph.top)
+      (left, top) = (min(left, x), min(top, y))
+      (right, bottom) = (max(right, x + glyph.width), max(bottom, y + glyph.height))
+    }
+  }
 
   Block { lines, left, top, right, bottom }
 }
 
-// Visits each glyph that has ink, with its bitmap's top left corner. Lines are centered on x = 0.
-fn each_glyph(lines: [Text], visit: fn(Glyph, Int, Int)) {
-  for number, line in lines {
-    glyphs = line.char_list().map(c => font.glyph(c) else panic("a wording is in the font"))
-    var pen = -glyphs.sum(glyph => glyph.advance) / 2
-    for glyph in glyphs {
-      if not glyph.is_blank() {
-        visit(glyph, pen + glyph.left, number * font.line_height + glyph.top)
-      }
+fn glyph_of(character: Char) -> Glyph {
+  font.glyph(character) else panic("a wording is in the font")
+}
 
-      pen += glyph.advance
-    }
+// Returns where each character starts, in a line that's centered on x = 0.
+fn pens(characters: [Char]) -> List<Int> {
+  claim result.size == characters.size
+  claim every at, pen in result { pen == pen_at(characters, at) }
+
+  var found = List<Int>(), width = 0
+  for at, character in characters {
+    invariant width == width_of(characters[..at]) and found.size == at
+    invariant every done, pen in found { pen == width_of(characters[..done]) }
+
+    found.push(width)
+    width += glyph_of(character).advance
   }
+
+  found.map(pen => pen - width / 2)
+}
+
+spec fn pen_at(characters: [Char], at: Int) -> Int {
+  require 0 <= at <= characters.size
+
+  width_of(characters[..at]) - width_of(characters) / 2
+}
+
+spec fn width_of(characters: [Char]) -> Int {
+  characters.sum(character => font.glyph(character)?.advance else 0)
 }
 
 // The clear space around the letters in a mask, which shading may fill.
@@ -63,36 +87,3 @@ pub fn Block.extent(self, size: FontSize) -> (Int, Int) {
 fn padded_pixels(dots: Int, size: FontSize) -> Int {
   (dots * size).ceil_div(em) + 2 * padding(size)
 }
-
-// Scaling is exact, because it measures in a unit of which a dot has `size` and a pixel has `em`.
-pub fn Block.mask(self, size: FontSize) -> Mask {
-  claim result.width == @width_at(size) and result.height == @height_at(size)
-
-  (width, height) = @extent(size)
-  var inked = List.filled(width * height, u32(0))
-  each_glyph(@lines, (glyph, glyph_x, glyph_y) => {
-    left = (glyph_x - @left) * size + padding(size) * em
-    top = (glyph_y - @top) * size + padding(size) * em
-    glyph.each_run(run => {
-      each_pixel(top + run.y * size, top + run.bottom() * size, (y, tall) => {
-        each_pixel(left + run.x * size, left + run.right() * size, (x, wide) => {
-          inked[y * width + x] += u32(wide * tall)
-        })
-      })
-    })
-  })
-
-  Grid.filled_by(width, height, (x, y) => coverage(inked[y * width + x]))
-}
-
-// Visits the pixels that a stretch along one axis touches, with how much of each it covers.
-inline fn each_pixel(start: Int, end: Int, visit: fn(Int, Int)) {
-  for pixel in start / em..end.ceil_div(em) {
-    visit(pixel, min(end, (pixel + 1) * em) - max(start, pixel * em))
-  }
-}
-
-// A pixel that's three quarters ink is made solid, which keeps small letters crisp.
-const solid_area = em * em * 3 / 4
-
-fn coverage(inked_area: Int) -> u8 { u8(min(inked_area, solid_area) * 255 / solid_area) }
