@@ -84,6 +84,13 @@ test "a headline that's drawn to a corner stops a 40th of the shorter side from 
   expect margin == if is_top { box.y } else { height - box.bottom() }
 }
 
+test "a mark that's too thin to have a solid pixel is refused, and isn't painted white on white" {
+  var photo = Grid.filled_by(90, 50, (_, _) => white)
+  cedilla = Request { ..tea(), wording: Wording("¸") }
+  expect make(edit photo, cedilla) fails :too_thin(12)
+  expect make(edit photo, Request { ..cedilla, size: 17 }).shade.opacity > 0
+}
+
 test "each refusal leaves the photo as it was" {
   var photo = noise(90, 50, 0)
   slip = each(Rect { x: 90, y: 0, width: 5, height: 5 }, Rect { x: 9, y: 9, width: 0, height: 5 })

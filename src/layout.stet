@@ -2,6 +2,7 @@
 import ./grid { Length, Picture, Rect }
 import ./lettering { Block, FontSize, min_size }
 import ./placement { Room }
+import ./stencil { Stencil }
 import ./summed_area { SummedArea }
 import ./wording { Wording }
 
@@ -12,6 +13,15 @@ const wrappings_compared = 3
 pub data Layout { block: Block, size: FontSize, box: Rect }
 
 pub spec fn Layout.fits(self, room: Room) -> Bool { can_go_in(@block, @size, @box, room) }
+
+// Whether a stencil's letters are this layout's, pixel for pixel.
+pub spec fn Layout.is_drawn_in(self, stencil: Stencil) -> Bool {
+  stencil.width == @block.width_at(@size)
+    and stencil.height == @block.height_at(@size)
+    and every y in 0..stencil.height {
+      every x in 0..stencil.width { stencil.rows[y][x].letter == @block.coverage_at(@size, x, y) }
+    }
+}
 
 spec fn can_go_in(block: Block, size: FontSize, box: Rect, room: Room) -> Bool {
   room.is_free(box) and box.width == block.width_at(size) and box.height == block.height_at(size)
@@ -64,6 +74,8 @@ pub spec fn Layout.is_nearly_largest(self, blocks: [Block], shorter_side: Int, r
 
 // Returns the wording's wrappings, widest first, apart from those that are too tall at any size.
 pub fn blocks_for(wording: Wording, photo_height: Length) -> List<Block> {
+  claim every block in result { wording.is_spelled_by(block.lines) }
+
   // Lines are over `min_size` apart, but the first and the last may have very little ink.
   wording.wrappings(photo_height / min_size + 1).map(lines => Block(lines))
 }
@@ -71,7 +83,10 @@ pub fn blocks_for(wording: Wording, photo_height: Length) -> List<Block> {
 // Returns none if there's no room for the wording. With no fixed size, it starts at a tenth of the
 // photo's shorter side, and shrinks only until there's room.
 pub fn choose(photo: Picture, room: Room, wording: Wording, fixed_size: FontSize?) -> Layout? {
-  claim if result is some(layout) { layout.fits(room) }
+  claim if result is some(layout) {
+    layout.fits(room) and wording.is_spelled_by(layout.block.lines)
+  }
+
   claim if result is some(layout) and fixed_size is some(size) { layout.size == size }
   claim if placement.busyness(photo) returns busy
       and blocks_for(wording, photo.height) returns blocks {

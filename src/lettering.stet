@@ -15,6 +15,8 @@ pub type Block { pub readonly lines: List<Text>, left: Int, top: Int, right: Int
 
 // The lines have to be one of a Wording's wrappings.
 pub fn Block.new(take lines: List<Text>) -> Block {
+  claim result.lines == old lines
+
   var left = Int.max_value(), top = Int.max_value()
   var right = Int.min_value(), bottom = Int.min_value()
   for number, line in lines {

@@ -129,6 +129,12 @@ pub spec fn Block.coverage_at(self, size: Int, x: Int, y: Int) -> Int {
   min(ink * 4 * 255 / (3 * em * em), 255)
 }
 
+pub spec fn Block.is_faint_at(self, size: Int) -> Bool {
+  every y in 0..@height_at(size) {
+    every x in 0..@width_at(size) { @coverage_at(size, x, y) < 255 }
+  }
+}
+
 // These give the inked area of the pixel whose top left corner is at x and y. Each measures from
 // its own origin, and `count` is how many lines or characters to include.
 spec fn lines_ink(lines: [Text], count: Int, size: Int, x: Int, y: Int) -> Int {

@@ -14,6 +14,9 @@ pub type Stencil = Grid<Cover>
 
 pub fn Backing.around(self, letters: Mask, size: FontSize) -> Stencil {
   claim result.width == letters.width and result.height == letters.height
+  claim every y in 0..letters.height {
+    every x in 0..letters.width { result.rows[y][x].letter == letters.rows[y][x] }
+  }
 
   match self {
     :outline => outlined(letters, radius: max(size / 12, 2))
