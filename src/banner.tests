@@ -68,6 +68,18 @@ test "on a dark photo, only the letters are painted" {
   expect photo == original
 }
 
+test "the shading has the shape that was asked for, at the font's size" {
+  backing = each(Backing.all)
+  var photo = Grid.filled_by(90, 90, (_, _) => white)
+  box = make(edit photo, Request { ..tea(), wording: Wording("I"), backing, size: 60 }).headline
+    .box()
+
+  // The bar is 20 pixels into the box, and an outline at this size is 5 thick.
+  middle = photo.rows[box.y + box.height / 2]
+  expect middle.find_where(pixel => pixel != white)
+    == box.x + if backing is :outline { 15 } else { 0 }
+}
+
 test "a headline that's drawn to a corner stops a 40th of the shorter side from the edges" {
   (width, height, margin) = each((200, 119, 2), (120, 200, 3))
   (is_left, is_top) = (each(true, false), each(true, false))

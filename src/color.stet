@@ -40,6 +40,9 @@ pub fn mix(under: Rgb, over: Rgb, opacity: u8) -> Rgb {
 }
 
 fn mix_channel(under: u8, over: u8, opacity: u8) -> u8 {
+  // It's the level that's nearest to the exact blend.
+  claim -255 < 2 * (255 * (result - under) - (over - under) * opacity) < 255
+
   u8((Int(under) * (255 - Int(opacity)) + Int(over) * opacity + 127) / 255)
 }
 

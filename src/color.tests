@@ -31,6 +31,7 @@ test "colors and contrasts read back as they print" (color: Rgb, contrast: Contr
   expect Contrast.read("{contrast}") == contrast
 }
 
+expect Rgb.read("white") == gray(255) and Rgb.read("black") == gray(0)
 expect Rgb.read("FFe9a8") == Rgb { red: 255, green: 0xe9, blue: 0xa8 }
 expect Contrast.read("4.5") == Contrast { hundredths: 450 }
 

@@ -84,6 +84,22 @@ test "it shrinks to get past a protected area, unless its size is fixed" {
   expect lay_out(flat(), "Harvest Supper", 20, protected) is none
 }
 
+test "each step takes a tenth off the size" {
+  photo = Grid.filled_by(400, 400, (_, _) => gray(50))
+  sizes = List.filled_by(29, n => {
+    (width, _) = Block(["Supper"]).extent(40 - n)
+    lay_out(photo, "Supper", none, [Rect { x: width, y: 0, width: 400, height: 400 }])?.size else 0
+  })
+
+  expect Set.of(sizes).keys() == [40, 36, 32, 28, 25, 22, 19, 17, 15, 13, 12]
+}
+
+test "a tower of words is tried if it only just fits" {
+  words: List<Text> = List.filled(each(2, 7, 30), "Tea")
+  (width, height) = Block(words).extent(min_size)
+  expect lay_out(noise(width, height, 0), words.join(" "), none)?.block.lines == words
+}
+
 test "low marks fit in a photo that's shorter than their lines" {
   expect lay_out(noise(60, 11, 0), "...", none)?.box.height == 11
   expect lay_out(noise(60, 23, 0), ".\n'", none) is some(layout) and layout.box.height <= 23

@@ -38,14 +38,31 @@ test "a short line is centered below a long one" {
 
 // The block's left edge is moved so that the letter falls at each position within a pixel.
 test "every letter and digit has a solid pixel at the least size" {
-  for code in 0..0x180 {
+  for code in 0..0x21c {
     character = Char.of(u32(code)) else panic("it's below the surrogates")
+    if 0x180 <= code < 0x218 { continue }  // The font has none of these.
     if not unicode.is_letter(character) and not character.is_digit() { continue }
     block = Block(["{character}"])
     for shift in 0..=em / min_size {
       mask = Block { ..block, left: block.left - shift }.mask(min_size)
       expect (character, mask.rows.flatten().has(255)) == (character, true)
     }
+  }
+}
+
+test "spaces around the ink don't widen the box" {
+  expect Block(["\u{a0}I\u{a0}"]).mask(em) == Block(["I"]).mask(em)
+}
+
+// The thinnest marks, such as _ and a lone accent, may have no solid pixel below this size.
+type SturdySize = FontSize where 17 <= it <= 60
+type Dots = Int where 0 <= it <= 20
+
+test "from size 17, every mark has a solid pixel" (size: SturdySize, across: Dots, down: Dots) {
+  for character in "_¯¸´¨`'|¦.,-–—…·".chars {
+    block = Block(["{character}"])
+    mask = Block { ..block, left: block.left - across, top: block.top - down }.mask(size)
+    expect (character, mask.rows.flatten().has(255)) == (character, true)
   }
 }
 

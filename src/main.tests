@@ -30,6 +30,7 @@ test "the options decide the shading" with scenarios {
     ("", "dark outline at opacity 137/255", 0x76),
     ("--contrast 7", "dark outline at opacity 166/255", 0x59),
     ("--shading panel", "dark panel at opacity 137/255", 0x76),
+    ("--color black", "no shading", 0),
     ("--color 102030", "no shading", 0x20),
   )
   with_photos(() => {

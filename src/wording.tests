@@ -20,6 +20,9 @@ expect Wording("Party 🎉") fails :not_in_font('🎉')
 
 expect Wording("a\nb c\nd").wrappings(9) == [["a", "b c", "d"], ["a", "b", "c", "d"]]
 
+// A capital I has 38 dots of ink, and advances by 74.
+expect width_of("II") == 2 * 74
+
 type Sample = a | tea | supper | thanksgiving
 
 test "every wrapping has all of the words, in order" (first: Sample, rest: List<Sample>) {
