@@ -31,6 +31,13 @@ expect_exit 1 "$PROGRAM" night.ppm Tea -o link.ppm
 expect_text err 'the photo itself'
 cmp night.ppm original.ppm
 
+ln night.ppm hard.ppm
+expect_exit 1 "$PROGRAM" night.ppm Tea -o hard.ppm
+expect_text err 'the photo itself'
+expect_exit 1 "$PROGRAM" link.ppm Tea -o night.ppm
+expect_text err 'the photo itself'
+cmp night.ppm original.ppm
+
 expect_exit 1 "$PROGRAM" missing.ppm Tea -o banner.ppm
 expect_text err 'no such file or folder'
 

@@ -3,7 +3,7 @@ import ./ppm
 const files = embed "../../test/jpeg/"
 
 const samples: List<Text> = [
-  "410", "411", "420", "422-restarts", "440", "441", "444", "gray", "rgb", "thirds",
+  "410", "411", "420", "422-restarts", "440", "441", "444", "extended", "gray", "rgb", "thirds",
 ]
 
 fn file_named(wanted: Str) -> List<u8> {
@@ -24,6 +24,39 @@ test "it agrees with libjpeg, apart from rounding" {
 test "a progressive file has the same pixels as its baseline twin" {
   name = each(samples)
   expect decode(file_named("{name}-progressive.jpg")) == decode(file_named("{name}.jpg"))
+}
+
+test "colors follow JFIF's formula" (luma: u8, blue_chroma: u8, red_chroma: u8) {
+  (base, blue, red) = (F64(luma), F64(blue_chroma) - 128.0, F64(red_chroma) - 128.0)
+  color = from_luma_and_chroma(luma, blue_chroma, red_chroma)
+  for (ours, exact) in [
+    (color.red, base + 1.402 * red),
+    (color.green, base - 0.344136 * blue - 0.714136 * red),
+    (color.blue, base + 1.772 * blue),
+  ] {
+    expect (F64(ours) - exact.clamp(0.0, 255.0)).abs() < 0.502
+  }
+}
+
+test "a restart after the last tile is ignored" {
+  file = file_named("422-restarts.jpg")
+  end = file.size - 2
+  expect decode(concat([file[..end], [0xff, u8(each(0xd0..0xd8))], file[end..]])) == decode(file)
+}
+
+test "a component keeps the steps that it had in its first scan" {
+  file = file_named("gray-progressive.jpg")
+  last_scan = List
+      .filled_by(file.size - 1, at => file.be16(at))
+      .find_last_where(two => two == 0xffda)
+    else panic("it has scans")
+  segment: List<u8> = [0xff, 0xdb, 0, 67, 0]
+  expect decode(concat([file[..last_scan], segment, List.filled(64, u8(1)), file[last_scan..]]))
+    == decode(file)
+}
+
+test "lossless and arithmetic coding are refused" {
+  expect decode([0xff, 0xd8, 0xff, each(0xc3, 0xc9, 0xca, 0xcb), 0, 2]) fails :unsupported(_)
 }
 
 test "components named R, G and B need no Adobe segment" {

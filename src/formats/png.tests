@@ -54,6 +54,15 @@ test "a file that's cut short anywhere is refused" {
   for size in signature.size..file.size { expect decode(file[..size]) fails :truncated }
 }
 
+test "a damaged byte is noticed" {
+  file = file_named("indexed-4")
+  for at in signature.size..file.size {
+    var damaged = copy file
+    damaged[at] ^= 1
+    expect decode(damaged) fails _
+  }
+}
+
 // Random damage never gets past the checksums, so this builds a file in which they're right.
 fn file_of(width: u32, height: u32, fields: [u8], rows: [u8]) -> List<u8> {
   var file = signature.list()
@@ -74,6 +83,22 @@ test "no header makes the reader panic" {
   }
 }
 
+// Puts a chunk just before a file's end.
+fn with_chunk(take file: List<u8>, name: [u8], body: [u8]) -> List<u8> {
+  end = file.split_off(file.size - 12)
+  put_chunk(edit file, name, body)
+  file + end
+}
+
+test "a color is only clear if all three of its channels match" {
+  file = file_of(1, 1, [8, 2, 0, 0, 0], [0, 1, 2, 3])
+  var clear: List<u8> = [0, 1, 0, 2, 0, 3]
+  expect decode(with_chunk(file, "tRNS", clear)) fails :unsupported(_)
+  clear[each(1, 3, 5)] = 9
+  expect decode(with_chunk(file, "tRNS", clear)) == decode(file)
+}
+
+expect decode(file_of(1, 1, [8, 4, 0, 0, 0], [0, 9, 254])) fails :unsupported("transparent pixels")
 expect decode(file_of(0x7fff_ffff, each(1, 0x7fff_ffff), [8, 6, 0, 0, 0], [0])) fails :damaged(_)
 expect decode(file_of(1, 1, [8, 0, 0, 0, 0], [5, 0])) fails :damaged("row filter")
 expect decode(file_of(1, 1, [8, 0, 0, 0, 1], [0, 9])).rows == [[gray(9)]]

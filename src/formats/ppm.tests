@@ -19,3 +19,4 @@ test "a file that's cut short anywhere is refused" {
 expect decode("P6 2000000000 2000000000 255 abc") fails :truncated
 expect decode("P6 0 1 255 abc") fails :damaged(_)
 expect decode("P6 1 1 65535 abcdef") fails :unsupported(_)
+expect decode("P6 1 1 254 abc") fails :unsupported(_)

@@ -7,6 +7,7 @@
 enum { WIDTH = 37, HEIGHT = 21 };
 
 static struct jpeg_error_mgr errors;
+static int quality = 85;
 
 static FILE *open_file(const char *name, const char *suffix, const char *mode) {
   char path[99];
@@ -23,7 +24,7 @@ static void encode(FILE *file, J_COLOR_SPACE space, int across, int down, int re
   out.input_components = 3, out.in_color_space = JCS_RGB;
   jpeg_set_defaults(&out);
   jpeg_set_colorspace(&out, space);
-  jpeg_set_quality(&out, 85, TRUE);
+  jpeg_set_quality(&out, quality, FALSE);
   out.comp_info[0].h_samp_factor = across, out.comp_info[0].v_samp_factor = down;
   out.restart_interval = restart;
   if (is_progressive) jpeg_simple_progression(&out);
@@ -73,4 +74,7 @@ int main(void) {
   save("gray", JCS_GRAYSCALE, 2, 2, 4);
   save("rgb", JCS_RGB, 1, 1, 0);
   save("thirds", JCS_YCbCr, 2, 3, 0);
+
+  quality = 15;  // Some steps then need 16 bits, which makes it an extended JPEG.
+  save("extended", JCS_YCbCr, 1, 1, 0);
 }
