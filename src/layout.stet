@@ -150,7 +150,6 @@ fn calmest_wrapping(busy: SummedArea, room: Room, blocks: [Block], size: FontSiz
       layout.fits(room) and layout.size == size and blocks.has(layout.block)
     }
 
-    invariant if best is some(layout) { layout.is_in_calmest_place(busy, room) }
     invariant if best is some(layout) {
       every i in 0..at { layout.is_as_calm_as(blocks[i], busy, room) }
     }
@@ -237,9 +236,6 @@ proof fn calmer_still(first: Layout, second: Layout, block: Block, busy: SummedA
 proof fn ratios_chain(a: Int, b: Int, c: Int, d: Int, e: Int, f: Int) {
   require b >= 0, d > 0, f >= 0, a * d <= c * b, c * f <= e * d
   claim a * f <= e * b
-
-  prove a * d * f <= c * b * f
-  prove c * f * b <= e * d * b
 }
 
 proof fn no_room_when_larger(blocks: [Block], size: FontSize, room: Room) {

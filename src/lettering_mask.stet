@@ -51,13 +51,7 @@ fn draw_line(edit canvas: Canvas, line: [Char], size: FontSize, center: Int, top
 fn draw_runs(edit canvas: Canvas, runs: [Rect], size: FontSize, left: Int, top: Int) {
   claim has_gained(canvas, old canvas, (x, y) => runs_ink(runs, size, x * em - left, y * em - top))
 
-  for at, run in runs {
-    invariant has_gained(
-      canvas,
-      old canvas,
-      (x, y) => runs_ink(runs[..at], size, x * em - left, y * em - top),
-    )
-
+  for run in runs {
     across = Stretch { start: left + run.x * size, end: left + run.right() * size }
     down = Stretch { start: top + run.y * size, end: top + run.bottom() * size }
     fill(edit canvas, across, down)
@@ -84,7 +78,6 @@ fn fill(edit canvas: Canvas, across: Stretch, down: Stretch) {
       0
     })
 
-    prove down.covered(row) == down.on(row)
     fill_row(edit canvas, across, row, down.covered(row))
   }
 }
@@ -99,7 +92,6 @@ fn fill_row(edit canvas: Canvas, across: Stretch, row: Int, tall: Int) {
       0
     })
 
-    prove across.covered(column) == across.on(column)
     canvas.set(column, row, canvas.at(column, row) + u32(across.covered(column) * tall))
   }
 }

@@ -74,6 +74,7 @@ pub fn Headline.lightest_shade(self, photo: Picture) -> Shade? {
 
   var hardest_row = 0
   for opacity in 0..256 {
+    // Every lighter shade has been tried.
     invariant every other: Shade {
       if other.opacity < opacity { not @reads(photo, other) }
     }

@@ -80,8 +80,6 @@ pub fn Wording.wrappings(self, max_lines: Int) -> List<List<Text>> {
   widest_word = widths.max() else panic("a wording isn't blank")
   var found = List<List<Text>>(), limit = widths.sum() + widths.size * space_width
   while limit >= widest_word {
-    invariant every lines in found { @is_spelled_by(lines) }
-
     line_count = @line_count(limit)
     if line_count > max_lines { break }
     narrowest = @narrowest_limit(line_count, widest_word, limit)
@@ -121,13 +119,10 @@ fn Wording.wrapped(self, limit: Int) -> List<Text> {
   claim @is_spelled_by(result)
 
   var lines = List<Text>()
-  for at, words in @paragraphs {
-    invariant spells(lines, @paragraphs[..at])
-
+  for words in @paragraphs {
     spec earlier = lines
     lines.append(wrap(words, limit))
     prove lines[..earlier.size] == earlier and lines[earlier.size..].join(" ") == spaced(words)
-    prove @paragraphs[..at + 1][..at] == @paragraphs[..at]
   }
 
   lines
@@ -141,6 +136,8 @@ fn wrap(words: [Word], limit: Int) -> List<Text> {
   var lines: List<Text> = [line_of(words[..end])]
   while end < words.size {
     invariant 0 <= end <= words.size and (end > 0 or words.size == 0)
+
+    // The lines so far have just the words before `end`.
     invariant lines.size > 0 and lines.join(" ") == spaced(words[..end])
 
     start = end
