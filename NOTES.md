@@ -8,6 +8,7 @@
   after shading. Pixels beside a letter are shaded too, but don't decide how much.
 - **What's "byte for byte" in a compressed file?** It's taken to mean each pixel's red, green and
   blue bytes, as decoded. So a banner is never written as a JPEG, which would change them.
+  JPEG decoders may round differently, so another program's pixels can be a few levels away.
 - **Should a photo's color profile be kept?** Pixels are taken to be sRGB, which the contrast ratio
   is defined on, and no profile or other metadata is copied. A wide-gamut photo keeps its bytes, but
   looks a little duller.
@@ -31,9 +32,12 @@
   no-break spaces or inside words. The three widest even wrappings that have room are compared, and
   the calmest for its area wins, or in a tie the one with fewest lines.
 - One opacity, in 255ths, is used for the whole outline or panel. Dark wins a tie with pale.
-- A letter pixel is solid if the letter covers at least three quarters of it.
+- A letter pixel is solid if the letter covers at least three quarters of it. Below size 17, a thin
+  mark such as _ or a lone accent may have none. A wording that has none at all is refused.
 - The font has Europe's Latin letters and common punctuation. Any other character is refused.
 - A photo is first turned upright by its Exif tag, so `--keep` is measured as a viewer shows it.
+- Where the JPEG standard leaves a choice, libjpeg's is followed: in filling in between chroma
+  samples, and in telling RGB from luma and chroma.
 - A protected area may hang over the right or bottom edge. One that covers no pixel is refused.
 - Photos with transparent pixels, more than 8 bits for each channel or CMYK colors are refused, as
   are lossless and arithmetic-coded JPEGs, and PPMs whose largest level isn't 255.
