@@ -31,6 +31,9 @@ pub Rgb is FromText {
 pub fn mix(under: Rgb, over: Rgb, opacity: u8) -> Rgb {
   claim if opacity == 0 or over == under { result == under }
   claim if opacity == 255 { result == over }
+  claim is_nearest_blend(result.red, under.red, over.red, opacity)
+  claim is_nearest_blend(result.green, under.green, over.green, opacity)
+  claim is_nearest_blend(result.blue, under.blue, over.blue, opacity)
 
   Rgb {
     red: mix_channel(under.red, over.red, opacity),
@@ -39,10 +42,11 @@ pub fn mix(under: Rgb, over: Rgb, opacity: u8) -> Rgb {
   }
 }
 
-fn mix_channel(under: u8, over: u8, opacity: u8) -> u8 {
-  // It's the level that's nearest to the exact blend.
-  claim -255 < 2 * (255 * (result - under) - (over - under) * opacity) < 255
+spec fn is_nearest_blend(level: Int, under: Int, over: Int, opacity: Int) -> Bool {
+  -255 < 2 * (255 * (level - under) - (over - under) * opacity) < 255
+}
 
+fn mix_channel(under: u8, over: u8, opacity: u8) -> u8 {
   u8((Int(under) * (255 - Int(opacity)) + Int(over) * opacity + 127) / 255)
 }
 
