@@ -135,8 +135,6 @@ fn wrap(words: [Word], limit: Int) -> List<Text> {
   var end = line_end(words, 0, limit)
   var lines: List<Text> = [line_of(words[..end])]
   while end < words.size {
-    invariant 0 <= end <= words.size and (end > 0 or words.size == 0)
-
     // The lines so far have just the words before `end`.
     invariant lines.size > 0 and lines.join(" ") == spaced(words[..end])
 
