@@ -103,6 +103,13 @@ test "a mark that's too thin to have a solid pixel is refused, and isn't painted
   expect make(edit photo, Request { ..cedilla, size: 17 }).shade.opacity > 0
 }
 
+test "a thin mark beside other letters doesn't vanish into a bright sill" {
+  // Only the underscore is low enough to be over the sill.
+  var photo = Grid.filled_by(90, 22, (_, y) => if y < 16 { black } else { white })
+  design = make(edit photo, Request { ..tea(), wording: Wording("St_Anne"), size: 14 })
+  expect design.shade.opacity == 255 - 0x76
+}
+
 test "each refusal leaves the photo as it was" {
   var photo = noise(90, 50, 0)
   slip = each(Rect { x: 90, y: 0, width: 5, height: 5 }, Rect { x: 9, y: 9, width: 0, height: 5 })
