@@ -5,7 +5,7 @@ import ./layout { Layout, blocks_for, none_has_room }
 import ./lettering { FontSize, min_size }
 import ./painting { Headline, Shade }
 import ./placement { Room, busyness, busyness_in }
-import ./stencil { Backing }
+import ./stencil { Backing, has_no_faint_mark }
 import ./wording { Wording }
 
 pub data Request {
@@ -76,6 +76,9 @@ pub fn make(edit photo: Picture, request: Request) -> Design fails Refusal {
       any cover in row { cover.letter == 255 }
     }
   }
+
+  // No mark is so thin that the rule on contrast misses it.
+  claim if succeeds { has_no_faint_mark(result.headline.stencil) }
 
   // The headline is in a free place, and no other is calmer.
   claim if succeeds {

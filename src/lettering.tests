@@ -66,6 +66,35 @@ test "from size 17, every mark has a solid pixel" (size: SturdySize, across: Dot
   }
 }
 
+// Erases the ink at x and y, and all the ink that's joined to it.
+fn erase_mark(edit mask: Mask, x: Int, y: Int) {
+  if mask.at(x, y) == 0 { return }
+  mask.set(x, y, 0)
+  for near in 0..9 { erase_mark(edit mask, x + near % 3 - 1, y + near / 3 - 1) }
+}
+
+type SmallSize = FontSize where it <= 20
+
+test "every separate dot, stroke and accent in the font has a solid pixel" (
+  size: SmallSize,
+  across: Dots,
+  down: Dots,
+) {
+  for code in 0..=0x20ac {
+    character = Char.of(u32(code)) else panic("it's below the surrogates")
+    if font.glyph(character) is none or character.is_space() or code == 0xa0 { continue }
+    block = Block(["{character}"])
+    var mask = Block { ..block, left: block.left - across, top: block.top - down }.mask(size)
+    for y in 0..mask.height {
+      for x in 0..mask.width {
+        if mask.at(x, y) == 255 { erase_mark(edit mask, x, y) }
+      }
+    }
+
+    expect (character, mask.rows.flatten().max()) == (character, 0)
+  }
+}
+
 type ModestSize = FontSize where it <= 60
 
 test "no ink falls in the padding" (size: ModestSize) {

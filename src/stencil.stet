@@ -12,6 +12,25 @@ pub fn Cover.is_solid(self) -> Bool { @letter == 255 }
 
 pub type Stencil = Grid<Cover>
 
+// Whether each partly covered pixel is beside one with more ink. If so, going from any of a
+// letter's pixels toward more ink ends at a solid one, so every separate dot, stroke and accent has
+// one.
+pub spec fn has_no_faint_mark(stencil: Stencil) -> Bool {
+  every y in 0..stencil.height {
+    every x in 0..stencil.width {
+      if 0 < stencil.rows[y][x].letter < 255 { is_beside_more_ink(stencil, x, y) }
+    }
+  }
+}
+
+spec fn is_beside_more_ink(stencil: Stencil, x: Int, y: Int) -> Bool {
+  any row in max(y - 1, 0)..min(y + 2, stencil.height) {
+    any column in max(x - 1, 0)..min(x + 2, stencil.width) {
+      stencil.rows[row][column].letter > stencil.rows[y][x].letter
+    }
+  }
+}
+
 pub fn Backing.around(self, letters: Mask, size: FontSize) -> Stencil {
   claim result.width == letters.width and result.height == letters.height
   claim every y in 0..letters.height {
