@@ -27,13 +27,13 @@
 - The headline's box has a third of the font's size around the letters. The whole box keeps off
   protected areas, and stays a 40th of the photo's shorter side away from its edges.
 - Without `--size`, the font starts at a tenth of the shorter side, and shrinks by a tenth at a time
-  until there's room. It's never under 12 pixels, so that every letter has solid pixels.
+  until there's room. It's never under 12 pixels.
 - Each LINE, and each line break in one, starts a centered line. Lines also wrap at spaces, but not at
   no-break spaces or inside words. The three widest even wrappings that have room are compared, and
   the calmest for its area wins, or in a tie the one with fewest lines.
 - One opacity, in 255ths, is used for the whole outline or panel. Dark wins a tie with pale.
-- A letter pixel is solid if the letter covers at least three quarters of it. Below size 17, a thin
-  mark such as _ or a lone accent may have none. A wording that has none at all is refused.
+- A letter pixel is solid if the letter covers at least three quarters of it, or covers some of it
+  and no more of any pixel around it. So even a small _ or accent has solid pixels.
 - The font has Europe's Latin letters and common punctuation. Any other character is refused.
 - A photo is first turned upright by its Exif tag, so `--keep` is measured as a viewer shows it.
 - Where the JPEG standard leaves a choice, libjpeg's is followed: in filling in between chroma

@@ -20,11 +20,7 @@ pub data Request {
 // What was painted.
 pub data Design { layout: Layout, headline: Headline, shade: Shade }
 
-pub type Refusal =
-  | area_outside(area: Rect, photo: Rect)
-  | no_room
-  | too_thin(size: FontSize)
-  | contrast_out_of_reach
+pub type Refusal = area_outside(area: Rect, photo: Rect) | no_room | contrast_out_of_reach
 
 pub Refusal is Shown {
   fn text(self) -> Text {
@@ -33,7 +29,6 @@ pub Refusal is Shown {
         "the protected area {area} covers none of the {photo.width}x{photo.height} photo"
       }
       :no_room => "there's no room: use fewer words, a smaller size or smaller protected areas"
-      :too_thin(size) => "the wording is too thin to read at size {size}: use a larger size"
       :contrast_out_of_reach => {
         "no shading gives that contrast: ask for less, or use a color nearer to white or black"
       }
@@ -126,10 +121,6 @@ pub fn make(edit photo: Picture, request: Request) -> Design fails Refusal {
     every behind: Rgb { not request.contrast.is_met(request.ink, behind) }
   }
 
-  claim if fails :too_thin(size) and blocks_for(request.wording, photo.height) returns blocks {
-    any block in blocks { block.is_faint_at(size) }
-  }
-
   // Such an area is a slip, and whatever it was meant for would be left unprotected.
   if request.protected.first_where(area => not area.overlaps(photo.bounds())) is some(area) {
     fail :area_outside(area, photo.bounds())
@@ -141,8 +132,9 @@ pub fn make(edit photo: Picture, request: Request) -> Design fails Refusal {
   letters = block.mask(size)
 
   // With no solid pixel, any contrast would count as met, and white could be painted on white.
-  if not letters.rows.any(row => row.has(255)) { fail :too_thin(size) }
+  if not letters.rows.any(row => row.has(255)) { panic("a wording has ink") }
   stencil = request.backing.around(letters, size)
+  proof layout.drawn_marks_are_solid(chosen, stencil)
   headline = Headline { stencil, x: box.x, y: box.y, ink: request.ink, contrast: request.contrast }
   shade = headline.lightest_shade(photo) else fail :contrast_out_of_reach
   headline.paint(edit photo, shade)

@@ -96,11 +96,10 @@ test "a headline that's drawn to a corner stops a 40th of the shorter side from 
   expect margin == if is_top { box.y } else { height - box.bottom() }
 }
 
-test "a mark that's too thin to have a solid pixel is refused, and isn't painted white on white" {
+test "a lone thin mark isn't painted white on white" {
   var photo = Grid.filled_by(90, 50, (_, _) => white)
-  cedilla = Request { ..tea(), wording: Wording("¸") }
-  expect make(edit photo, cedilla) fails :too_thin(12)
-  expect make(edit photo, Request { ..cedilla, size: 17 }).shade.opacity > 0
+  cedilla = Request { ..tea(), wording: Wording("¸"), size: each(12, 17) }
+  expect make(edit photo, cedilla).shade.opacity == 255 - 0x76
 }
 
 test "a thin mark beside other letters doesn't vanish into a bright sill" {

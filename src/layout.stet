@@ -4,7 +4,7 @@ part proofs/layout
 import ./grid { Length, Picture, Rect }
 import ./lettering { Block, FontSize, min_size }
 import ./placement { Room }
-import ./stencil { Stencil }
+import ./stencil { Stencil, has_no_faint_mark }
 import ./summed_area { SummedArea }
 import ./wording { Wording }
 
@@ -21,7 +21,7 @@ pub spec fn Layout.is_drawn_in(self, stencil: Stencil) -> Bool {
   stencil.width == @block.width_at(@size)
     and stencil.height == @block.height_at(@size)
     and every y in 0..stencil.height {
-      every x in 0..stencil.width { stencil.rows[y][x].letter == @block.coverage_at(@size, x, y) }
+      every x in 0..stencil.width { stencil.rows[y][x].letter == @block.letter_at(@size, x, y) }
     }
 }
 

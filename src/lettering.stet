@@ -4,8 +4,8 @@ part lettering_mask
 import ./font { Glyph, em }
 import ./grid { Grid, Mask, Rect }
 
-// The font's size in pixels. Below the least, some letters would have no solid pixel, and so
-// nothing that the rule on contrast covers.
+// The font's size in pixels. Below the least, too few of a letter's pixels would be solid for the
+// rule on contrast to keep it readable.
 pub const min_size = 12
 pub type FontSize = Int where min_size <= it < 1 << 31
 

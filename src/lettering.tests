@@ -23,6 +23,12 @@ test "small letters keep their shapes" {
   ]
 }
 
+test "a stroke that straddles two rows is solid along the better covered one" {
+  block = Block(["St_"])
+  expect sketch(block.scaled(14))[16..18].map(row => row.trim()) == ["........", "........"]
+  expect sketch(block.mask(14))[16..18].map(row => row.trim()) == ["........", ".######."]
+}
+
 test "at the font's own size, the mask is the bitmap" {
   mask = Block(["I"]).mask(em)
   expect mask == Grid.filled_by(38 + 2 * 66, 146 + 2 * 66, (x, y) => {
@@ -37,14 +43,14 @@ test "a short line is centered below a long one" {
 }
 
 // The block's left edge is moved so that the letter falls at each position within a pixel.
-test "every letter and digit has a solid pixel at the least size" {
+test "scaling alone gives every letter and digit a solid pixel at the least size" {
   for code in 0..0x21c {
     character = Char.of(u32(code)) else panic("it's below the surrogates")
     if 0x180 <= code < 0x218 { continue }  // The font has none of these.
     if not unicode.is_letter(character) and not character.is_digit() { continue }
     block = Block(["{character}"])
     for shift in 0..=em / min_size {
-      mask = Block { ..block, left: block.left - shift }.mask(min_size)
+      mask = Block { ..block, left: block.left - shift }.scaled(min_size)
       expect (character, mask.rows.flatten().has(255)) == (character, true)
     }
   }
@@ -54,14 +60,18 @@ test "spaces around the ink don't widen the box" {
   expect Block(["\u{a0}I\u{a0}"]).mask(em) == Block(["I"]).mask(em)
 }
 
-// The thinnest marks, such as _ and a lone accent, may have no solid pixel below this size.
+// Below this size, the thinnest marks, such as _ and a lone accent, may cover no pixel well enough.
 type SturdySize = FontSize where 17 <= it <= 60
 type Dots = Int where 0 <= it <= 20
 
-test "from size 17, every mark has a solid pixel" (size: SturdySize, across: Dots, down: Dots) {
+test "from size 17, scaling alone gives a mark a solid pixel" (
+  size: SturdySize,
+  across: Dots,
+  down: Dots,
+) {
   for character in "_¯¸´¨`'|¦.,-–—…·".chars {
     block = Block(["{character}"])
-    mask = Block { ..block, left: block.left - across, top: block.top - down }.mask(size)
+    mask = Block { ..block, left: block.left - across, top: block.top - down }.scaled(size)
     expect (character, mask.rows.flatten().has(255)) == (character, true)
   }
 }

@@ -5,7 +5,34 @@ part of lettering
 // How much of each pixel's area has ink so far.
 type Canvas = Grid<u32>
 
+// At small sizes a thin stroke can straddle two pixels and fill neither. The rule on contrast would
+// then miss it, so its best covered pixels are made solid.
 pub fn Block.mask(self, size: FontSize) -> Mask {
+  claim result.width == @width_at(size) and result.height == @height_at(size)
+  claim every y in 0..result.height {
+    every x in 0..result.width { result.rows[y][x] == @letter_at(size, x, y) }
+  }
+
+  scaled = @scaled(size)
+  Grid.filled_by(scaled.width, scaled.height, (x, y) => {
+    if is_faint_peak(scaled, x, y) { 255 } else { scaled.at(x, y) }
+  })
+}
+
+// Whether a pixel is partly covered, and none of the eight around it has more ink.
+fn is_faint_peak(mask: Mask, x: Int, y: Int) -> Bool {
+  here = mask.at(x, y)
+  if here is 0 | 255 { return false }
+  for row in max(y - 1, 0)..min(y + 2, mask.height) {
+    for column in max(x - 1, 0)..min(x + 2, mask.width) {
+      if mask.at(column, row) > here { return false }
+    }
+  }
+
+  true
+}
+
+fn Block.scaled(self, size: FontSize) -> Mask {
   claim result.width == @width_at(size) and result.height == @height_at(size)
   claim every y in 0..result.height {
     every x in 0..result.width { result.rows[y][x] == @coverage_at(size, x, y) }
@@ -108,9 +135,21 @@ spec fn has_gained(canvas: Canvas, before: Canvas, ink: fn(Int, Int) -> Int) -> 
   }
 }
 
-// What a mask's pixel should be: the share of it that the lines' letters cover, out of 255, with
-// three quarters counting as all of it.
-pub spec fn Block.coverage_at(self, size: Int, x: Int, y: Int) -> Int {
+// What a mask's pixel should be: its coverage, or solid if it has ink and no neighbor has more.
+pub spec fn Block.letter_at(self, size: Int, x: Int, y: Int) -> Int {
+  here = @coverage_at(size, x, y)
+  is_peak = here > 0 and every row in max(y - 1, 0)..min(y + 2, @height_at(size)) {
+    every column in max(x - 1, 0)..min(x + 2, @width_at(size)) {
+      @coverage_at(size, column, row) <= here
+    }
+  }
+
+  if is_peak { 255 } else { here }
+}
+
+// The share of a pixel that the lines' letters cover, out of 255, with three quarters counting as
+// all of it.
+spec fn Block.coverage_at(self, size: Int, x: Int, y: Int) -> Int {
   ink = lines_ink(
     @lines,
     @lines.size,
@@ -119,12 +158,6 @@ pub spec fn Block.coverage_at(self, size: Int, x: Int, y: Int) -> Int {
     (y - size / 3) * em + @top * size,
   )
   min(ink * 4 * 255 / (3 * em * em), 255)
-}
-
-pub spec fn Block.is_faint_at(self, size: Int) -> Bool {
-  every y in 0..@height_at(size) {
-    every x in 0..@width_at(size) { @coverage_at(size, x, y) < 255 }
-  }
 }
 
 // These give the inked area of the pixel whose top left corner is at x and y. Each measures from

@@ -86,7 +86,6 @@ test "a refusal says why, and writes nothing" with scenarios {
     ("snow.ppm Tea ☕", "the font has no '☕' (U+2615)"),
     ("snow.ppm Tea -k 0,60,9,9", "the protected area 0,60,9,9 covers none of the 80x60 photo"),
     ("snow.ppm Tea --size 50", "{banner.Refusal.no_room}"),
-    ("snow.ppm ¸", "the wording is too thin to read at size 12: use a larger size"),
     ("snow.ppm Tea --color 808080 --contrast 7", "{banner.Refusal.contrast_out_of_reach}"),
   )
   with_photos(() => {

@@ -16,6 +16,7 @@ pub type Stencil = Grid<Cover>
 // letter's pixels toward more ink ends at a solid one, so every separate dot, stroke and accent has
 // one.
 pub spec fn has_no_faint_mark(stencil: Stencil) -> Bool {
+  opaque
   every y in 0..stencil.height {
     every x in 0..stencil.width {
       if 0 < stencil.rows[y][x].letter < 255 { is_beside_more_ink(stencil, x, y) }
