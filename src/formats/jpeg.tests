@@ -10,6 +10,17 @@ fn file_named(wanted: Str) -> List<u8> {
   (files.first_where(((name, _)) => name == wanted) else panic("no such sample")).1
 }
 
+fn segment_of(marker: u8, body: [u8]) -> List<u8> {
+  concat([[0xff, marker], u16(body.size + 2).be_bytes(), body])
+}
+
+const exif_name = "Exif\u{0}\u{0}"
+
+fn orientation_segment(value: u8) -> List<u8> {
+  tags: List<u8> = ['M', 'M', 0, 42, 0, 0, 0, 8, 0, 1, 1, 0x12, 0, 3, 0, 0, 0, 1, 0, value, 0, 0]
+  segment_of(0xe1, concat([exif_name, tags]))
+}
+
 // The standard lets decoders round differently. A level in luma and one in chroma can add up to 3.
 test "it agrees with libjpeg, apart from rounding" {
   name = each(samples)
@@ -84,11 +95,16 @@ test "an Adobe segment outranks the components' names" {
 }
 
 test "a photo that was taken sideways is turned upright" {
-  segment: List<u8> = [0xff, 0xe1, 0, 30, 'E', 'x', 'i', 'f', 0, 0]
-  tags: List<u8> = ['M', 'M', 0, 42, 0, 0, 0, 8, 0, 1, 1, 0x12, 0, 3, 0, 0, 0, 1, 0, 6, 0, 0]
   file = file_named("420.jpg")
-  turned = decode(concat([signature, segment, tags, file[2..]]))
+  turned = decode(concat([signature, orientation_segment(6), file[2..]]))
   expect turned.rows[0] == decode(file).rows.map(row => row[0]).reversed()
+}
+
+test "Exif data that runs on into a second segment still turns the photo" {
+  file = file_named("420.jpg")
+  rest = segment_of(0xe1, concat([exif_name, "the rest of a thumbnail"]))
+  turned = decode(concat([signature, orientation_segment(6), rest, file[2..]]))
+  expect (turned.width, turned.height) == (21, 37)
 }
 
 test "a file that's cut short anywhere is refused" {
