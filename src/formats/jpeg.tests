@@ -107,6 +107,38 @@ test "Exif data that runs on into a second segment still turns the photo" {
   expect (turned.width, turned.height) == (21, 37)
 }
 
+type Extra = exif(Orientation) | more_exif([u8; 4]) | xmp | comment | jfif | adobe(Bool)
+type Orientation = u8 where 1 <= it <= 8
+
+fn Extra.segment(self) -> List<u8> {
+  match self {
+    :exif(value) => orientation_segment(value)
+    :more_exif(bytes) => segment_of(0xe1, concat([exif_name, bytes]))
+    :xmp => segment_of(0xe1, "http://ns.adobe.com/xap/1.0/\u{0}")
+    :comment => segment_of(0xfe, exif_name)
+    :jfif => segment_of(0xe0, "JFIF\u{0}".pad_end(14, '0'))
+    :adobe(is_transformed) => segment_of(0xee, concat(["Adobe", [u8(Int(is_transformed)); 7]]))
+  }
+}
+
+test "the first Exif segment says which way is up, whatever follows it" (
+  first: Orientation,
+  extras: List<Extra>,
+) {
+  (start, rest) = (concat([signature, orientation_segment(first)]), file_named("420.jpg")[2..])
+  expect decode(concat([start, extras.flat_map(extra => extra.segment()), rest]))
+    == decode(concat([start, rest]))
+}
+
+test "as in a viewer, what follows the pixels neither turns nor recolors them" (
+  extras: List<Extra>,
+) {
+  file = file_named(each("420.jpg", "rgb.jpg"))
+  end = file.size - 2
+  expect decode(concat([file[..end], extras.flat_map(extra => extra.segment()), file[end..]]))
+    == decode(file)
+}
+
 test "a file that's cut short anywhere is refused" {
   file = file_named("gray.jpg")
   for size in signature.size..file.size { expect decode(file[..size]) fails :truncated }
