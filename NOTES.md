@@ -36,6 +36,7 @@
   and no more of any pixel around it. So even a small _ or accent has solid pixels.
 - The font has Europe's Latin letters and common punctuation. Any other character is refused.
 - A photo is first turned upright by its Exif tag, so `--keep` is measured as a viewer shows it.
+  In a JPEG, only the first Exif segment counts, and no metadata that comes after the pixels.
 - Where the JPEG standard leaves a choice, libjpeg's is followed: in filling in between chroma
   samples, and in telling RGB from luma and chroma.
 - A protected area may hang over the right or bottom edge. One that covers no pixel is refused.

@@ -63,7 +63,7 @@ pub fn decode(file: [u8]) -> Picture fails Unreadable {
 
 fn read_segments(bytes: [u8]) -> Picture {
   var input = cursor.new(bytes), tables = Tables {}, frame: Frame? = none
-  var hints = ColorHints {}, metadata: [u8] = []
+  var hints = ColorHints {}, metadata: [u8] = [], has_scan = false
   loop {
     marker = read_marker(edit input)
     if marker == 0xd9 { break }            // This ends the picture.
@@ -81,11 +81,13 @@ fn read_segments(bytes: [u8]) -> Picture {
       0xda => {
         edit started = frame else fail Unreadable.damaged("header")
         read_scan(edit started, tables, body, edit input)
+        has_scan = true
       }
       0xdb => tables.read_steps(body)
       0xdd => tables.restart_interval = body.be16(0) else fail Unreadable.damaged("segment")
+      0xe0..=0xef if has_scan => {}  // Viewers only heed these before the pixels.
       0xe0 if body.starts_with("JFIF\u{0}") => hints.is_jfif = true
-      0xe1 if body.strip_prefix("Exif\u{0}\u{0}") is some(tags) => metadata = tags
+      0xe1 if metadata.is_empty() => metadata = body.strip_prefix("Exif\u{0}\u{0}") else []
       0xee if body.starts_with("Adobe") => hints.adobe_transform = body.get(11)
       else => {}
     }
