@@ -139,6 +139,34 @@ test "as in a viewer, what follows the pixels neither turns nor recolors them" (
     == decode(file)
 }
 
+data Scan { first: u8, last: u8, shift: u8, is_refining: Bool }
+
+// Returns a progressive picture of one gray block, in which every frequency is 0.
+fn file_of(scans: [Scan]) -> List<u8> {
+  var codes = List.filled(18, u8(0))
+  codes[1] = 1
+  var file = signature.list()
+  file.extend(segment_of(0xdb, List.filled(65, u8(0))))
+  file.extend(segment_of(0xc2, [8, 0, 8, 0, 8, 1, 1, 0x11, 0]))
+  file.extend(segment_of(0xc4, codes))
+  codes[0] = 0x10
+  file.extend(segment_of(0xc4, codes))
+  for scan in scans {
+    shifts = if scan.is_refining { 16 * (scan.shift + 1) + scan.shift } else { scan.shift }
+    file.extend(segment_of(0xda, [1, 1, 0, scan.first, scan.last, shifts]))
+    file.push(0)
+  }
+
+  file.extend([0xff, 0xd9])
+  file
+}
+
+test "a file can't ask for pass after pass over the picture by repeating a scan" {
+  scan = Scan { first: 1, last: 63, shift: 0, is_refining: true }
+  expect decode(file_of([scan])).width == 8
+  expect decode(file_of(List.filled(1000, scan))) fails :damaged(_)
+}
+
 test "a file that's cut short anywhere is refused" {
   file = file_named("gray.jpg")
   for size in signature.size..file.size { expect decode(file[..size]) fails :truncated }
