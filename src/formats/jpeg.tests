@@ -167,6 +167,30 @@ test "a file can't ask for pass after pass over the picture by repeating a scan"
   expect decode(file_of(List.filled(1000, scan))) fails :damaged(_)
 }
 
+type Few = u8 where it <= 5
+
+// A frequency has 16 bits, so this also limits the passes that any file can ask for.
+test "scans are accepted just if no bit of a frequency comes twice" (
+  drawn: List<(Few, Few, Few, Bool)>,
+) {
+  var scans = List<Scan>(), sent = List<(Int, Int)>()
+  for (first, more, shift, is_refining) in drawn {
+    last = if first == 0 { first } else { first + more }
+    scans.push(Scan { first, last, shift, is_refining })
+    highest = if is_refining { Int(shift) } else { 15 }
+    for frequency in Int(first)..=Int(last) {
+      for bit in Int(shift)..=highest { sent.push((frequency, bit)) }
+    }
+
+    if Set.of(sent).size < sent.size {
+      expect decode(file_of(scans)) fails :damaged(_)
+      return
+    }
+
+    expect decode(file_of(scans)).width == 8
+  }
+}
+
 test "a file that's cut short anywhere is refused" {
   file = file_named("gray.jpg")
   for size in signature.size..file.size { expect decode(file[..size]) fails :truncated }
