@@ -39,6 +39,7 @@
   In a JPEG, only the first Exif segment counts, and no metadata that comes after the pixels.
 - Where the JPEG standard leaves a choice, libjpeg's is followed: in filling in between chroma
   samples, and in telling RGB from luma and chroma.
+- A JPEG whose scans send the same bits twice is refused as damaged.
 - A protected area may hang over the right or bottom edge. One that covers no pixel is refused.
 - Photos with transparent pixels, more than 8 bits for each channel or CMYK colors are refused, as
   are lossless and arithmetic-coded JPEGs, and PPMs whose largest level isn't 255.

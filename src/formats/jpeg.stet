@@ -26,7 +26,8 @@ data Component {
   across: Sampling,
   down: Sampling,
   steps_id: u8,
-  steps: Steps? = none,  // This is set by its first scan.
+  steps: Steps? = none,            // This is set by its first scan.
+  bits_read: [u16; 64] = [0; 64],  // Which bits of each frequency its scans have held.
   blocks: List<List<Block>> = [],
 }
 

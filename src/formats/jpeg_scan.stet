@@ -19,6 +19,7 @@ fn read_scan(edit frame: Frame, tables: Tables, header: [u8], edit input: cursor
   var fields = cursor.new(header)
   members = read_members(edit frame, tables, edit fields)
   band = if frame.is_progressive { read_band(edit fields) } else { Band {} }
+  for member in members { frame.components[member.index].mark_read(band) }
   (columns, rows) = if members is [only] {
     (width, height) = frame.samples(frame.components[only.index])
     (width.ceil_div(8), height.ceil_div(8))
@@ -46,6 +47,15 @@ fn read_scan(edit frame: Frame, tables: Tables, header: [u8], edit input: cursor
         }
       }
     }
+  }
+}
+
+// A few bytes of scan can cost a pass over the whole picture, so no bit may be sent twice.
+fn Component.mark_read(edit self, band: Band) {
+  held = u16.wrap(if band.is_refining { 1 << band.shift } else { 0xffff << band.shift })
+  for at in band.first..=band.last {
+    if (@bits_read[at] & held) != 0 { fail Unreadable.damaged("sequence of scans") }
+    @bits_read[at] = @bits_read[at] | held
   }
 }
 
