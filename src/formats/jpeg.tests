@@ -191,6 +191,12 @@ test "scans are accepted just if no bit of a frequency comes twice" (
   }
 }
 
+test "a marker that has no length isn't taken for a segment" {
+  file = file_named("420.jpg")
+  marker: List<u8> = [0xff, each(0, 1)]
+  expect decode(concat([signature, marker, file[2..]])) == decode(file)
+}
+
 test "a file that's cut short anywhere is refused" {
   file = file_named("gray.jpg")
   for size in signature.size..file.size { expect decode(file[..size]) fails :truncated }
