@@ -197,6 +197,28 @@ test "a marker that has no length isn't taken for a segment" {
   expect decode(concat([signature, marker, file[2..]])) == decode(file)
 }
 
+type Filler = stray(NotMarker) | bare_marker(BareCode)
+type NotMarker = u8 where it < 0xff
+type BareCode = Int where 0 <= it <= 9
+
+test "whatever starts no segment may come between any two" (fillers: List<Filler>) {
+  codes: List<u8> = [0, 1, 0xd0, 0xd1, 0xd2, 0xd3, 0xd4, 0xd5, 0xd6, 0xd7]
+  var padding = List<u8>()
+  for filler in fillers {
+    match filler {
+      :stray(byte) => padding.push(byte)
+      :bare_marker(which) => padding.extend([0xff, codes[which]])
+    }
+  }
+
+  file = file_named("gray.jpg")
+  var at = 2
+  while file[at + 1] != 0xda {
+    at += 2 + Int(file.be16(at + 2) else panic("a segment has a length"))
+    expect decode(concat([file[..at], padding, file[at..]])) == decode(file)
+  }
+}
+
 test "a file that's cut short anywhere is refused" {
   file = file_named("gray.jpg")
   for size in signature.size..file.size { expect decode(file[..size]) fails :truncated }
