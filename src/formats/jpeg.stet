@@ -69,6 +69,7 @@ fn read_segments(bytes: [u8]) -> Picture {
     marker = read_marker(edit input)
     if marker == 0xd9 { break }            // This ends the picture.
     if marker is 0xd0..=0xd7 { continue }  // Some cameras put a restart after the last tile too.
+    if marker is 0 | 1 { continue }        // These have no length either.
     size = input.be16()
     if size < 2 { fail Unreadable.damaged("segment") }
     body = input.bytes(size - 2)
