@@ -12,6 +12,10 @@
 - **Should a photo's color profile be kept?** Pixels are taken to be sRGB, which the contrast ratio
   is defined on, and no profile or other metadata is copied. A wide-gamut photo keeps its bytes, but
   looks a little duller.
+- **Should there be a largest photo?** There's none, and a pixel takes about 11 bytes, so a 31 KB PNG
+  of 16000 by 16000 takes 2.8 GB. A limit would refuse such files, but also real panoramas.
+- **Should incomplete JPEGs be read?** One with no end marker, no Huffman tables (a frame from a
+  webcam) or components that share an id is refused. libjpeg guesses, and so could this.
 
 ## Rules that always hold
 1. Every solid letter pixel has the contrast that I asked for with what lies behind it.
@@ -34,7 +38,8 @@
 - One opacity, in 255ths, is used for the whole outline or panel. Dark wins a tie with pale.
 - A letter pixel is solid if the letter covers at least three quarters of it, or covers some of it
   and no more of any pixel around it. So even a small _ or accent has solid pixels.
-- The font has Europe's Latin letters and common punctuation. Any other character is refused.
+- The font has Latin-1, Latin Extended-A, Romanian's ș and ț, and common punctuation. Any other
+  character is refused, including Welsh ẁ, ẃ, ẅ and ỳ.
 - A photo is first turned upright by its Exif tag, so `--keep` is measured as a viewer shows it.
   In a JPEG, only the first Exif segment counts, and no metadata that comes after the pixels.
 - Where the JPEG standard leaves a choice, libjpeg's is followed: in filling in between chroma
