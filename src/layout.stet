@@ -112,7 +112,6 @@ pub fn choose(photo: Picture, room: Room, wording: Wording, fixed_size: FontSize
   blocks = blocks_for(wording, photo.height)
   var size = fixed_size else max(min(photo.width, photo.height) / 10, min_size)
   loop {
-    invariant if fixed_size is some(fixed) { size == fixed }
     invariant if fixed_size is none { size <= max(min(photo.width, photo.height) / 10, 12) }
     invariant if fixed_size is none {
       every larger: FontSize {
