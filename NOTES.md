@@ -1,31 +1,28 @@
 # Notes
 
 ## Open questions
-- **When is a panel needed, and not an outline?** Under the letters both have to be equally strong,
-  and the outline covers less of the photo, so it's always the lighter one. A panel is therefore
-  painted only on request (`--shading panel`), and then too only if shading is needed.
-- **What lies "behind" a letter pixel?** It's taken to be the photo's pixel at the same position,
-  after shading. Pixels beside a letter are shaded too, but don't decide how much.
-- **What's "byte for byte" in a compressed file?** It's taken to mean each pixel's red, green and
-  blue bytes, as decoded. So a banner is never written as a JPEG, which would change them.
-  JPEG decoders may round differently, so another program's pixels can be a few levels away.
-- **Should a photo's color profile be kept?** Pixels are taken to be sRGB, which the contrast ratio
-  is defined on, and no profile or other metadata is copied. A wide-gamut photo keeps its bytes, but
-  looks a little duller.
-- **Should there be a largest photo?** There's none, and a pixel takes about 11 bytes, so a 31 KB PNG
-  of 16000 by 16000 takes 2.8 GB. A limit would refuse such files, but also real panoramas.
-- **Should incomplete JPEGs be read?** One with no end marker, no Huffman tables (a frame from a
-  webcam) or components that share an id is refused. libjpeg guesses, and so could this.
+- **Should a panel's refusal suggest an outline that would fail too?** With details and a panel, it
+  always says that no panel gives both colors the contrast, and suggests an outline. If one of the
+  colors can't reach that contrast with any shading, the user only learns so on trying the outline.
 
 ## Rules that always hold
-1. Every solid letter pixel has the contrast that I asked for with what lies behind it.
-2. No lighter shading would have done, and there's none if the words can be read without it.
-3. The areas that I protect come out identical to the original, byte for byte.
+1. Every solid pixel of my title and its details has the contrast that I asked for with what lies
+   behind it.
+2. No outline or panel could be lighter, and there's none if the words can be read without it.
+3. The areas that I protect come out identical to the original, byte for byte. Neither part changes
+   one, and nor does its shading.
 4. The headline goes on the calmest place that's free.
 5. All of my wording appears, in order, or I'm told why it can't and nothing is written.
 6. My photo is never overwritten.
+7. My title is always at least half as large again as its details, and stands clear above them, with
+   every word of both in order.
 
 ## Other rules
+- A panel is painted only on request (`--shading panel`), and then too only if shading is needed.
+- What lies "behind" a letter pixel is the photo's pixel at the same position, after shading. Pixels
+  beside a letter are shaded too, but don't decide how much.
+- "Byte for byte" means each pixel's red, green and blue bytes, as decoded. So a banner is never
+  written as a JPEG, which would change them.
 - A place is calm if its colors change little between nearby pixels. Brightness plays no part, so a
   calm place that needs shading beats a busy one that doesn't. Of equal places, the most central wins.
 - The headline's box has a third of the font's size around the letters. The whole box keeps off
@@ -45,6 +42,28 @@
 - Where the JPEG standard leaves a choice, libjpeg's is followed: in filling in between chroma
   samples, and in telling RGB from luma and chroma.
 - A JPEG whose scans send the same bits twice is refused as damaged.
+- An incomplete JPEG is refused: one with no end marker, no Huffman tables (a frame from a webcam) or
+  components that share an id.
 - A protected area may hang over the right or bottom edge. One that covers no pixel is refused.
 - Photos with transparent pixels, more than 8 bits for each channel or CMYK colors are refused, as
   are lossless and arithmetic-coded JPEGs, and PPMs whose largest level isn't 255.
+
+### With details
+The LINEs are the title, and the headline is the title and its details together.
+- Details are trimmed, broken into lines and refused just as LINEs are.
+- Without `--detail-size`, the details are half the title's size, rounded down, but at least 12.
+- The title's least size is one and a half times `--detail-size`, rounded up, or 18 without it. A
+  smaller `--size` is a wrong option, as is `--detail-size` or `--detail-color` without a detail.
+- Without `--size`, the title starts at a tenth of the shorter side or its least size, whichever is
+  larger, and shrinks by the usual steps, stopping at its least. If nothing fits there, there's no
+  room.
+- Each part is drawn as it would be alone at its size, and its ink is measured in whole pixels. The
+  details' ink starts half the title's size below the end of the title's. One box holds both, with a
+  third of the title's size around them. Both fractions round down. The narrower part is centered,
+  with any odd pixel on its right.
+- At each size, the details take their widest even wrapping with which any wrapping of the title has
+  room, so a date is never split just to reach a calmer place. With those details, the title's three
+  widest wrappings that have room are compared by the whole box.
+- With outlines, each part gets the outline of its own size, and its own lightest shade, or none.
+- A panel is one panel over the whole box, with corners as for the title's size, in the lightest shade
+  that serves both parts. If no shade does at the chosen place, it's refused, and no other is tried.
