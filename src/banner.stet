@@ -136,7 +136,8 @@ pub fn make(edit photo: Picture, request: Request) -> Design fails Refusal {
   stencil = request.backing.around(letters, size)
   proof layout.drawn_marks_are_solid(chosen, stencil)
   headline = Headline { stencil, x: box.x, y: box.y, ink: request.ink, contrast: request.contrast }
-  shade = headline.lightest_shade(photo) else fail :contrast_out_of_reach
+  proof painting.some_shade_serves(headline, photo)
+  shade = painting.lightest_shade([headline], photo) else fail :contrast_out_of_reach
   headline.paint(edit photo, shade)
   Design { layout: chosen, headline, shade }
 }

@@ -54,41 +54,80 @@ spec fn Headline.shown_at(self, x: Int, y: Int, pixel: Rgb, shade: Shade) -> Rgb
   }
 }
 
-// Returns none if no shade gives the contrast. Each opacity is tried in turn, since bisecting would
-// go wrong for a mid-tone ink: darkening a bright pixel lowers the contrast before it raises it.
-pub fn Headline.lightest_shade(self, photo: Picture) -> Shade? {
-  require @box().right() <= photo.width, @box().bottom() <= photo.height
-  claim if result is some(shade) { @reads(photo, shade) }
+pub spec fn all_read(headlines: [Headline], photo: Picture, shade: Shade) -> Bool {
+  every headline in headlines { headline.reads(photo, shade) }
+}
+
+// Returns none if no one shade gives them all their contrast. Each opacity is tried in turn, since
+// bisecting would go wrong for a mid-tone ink: darkening a bright pixel lowers the contrast before
+// it raises it.
+pub fn lightest_shade(headlines: [Headline], photo: Picture) -> Shade? {
+  require headlines.size > 0
+  require headlines.all(each => each.box().right() <= photo.width)
+  require headlines.all(each => each.box().bottom() <= photo.height)
+  claim if result is some(shade) { all_read(headlines, photo, shade) }
   claim every other: Shade {
-    if @reads(photo, other) { result is some(shade) and shade.opacity <= other.opacity }
+    if all_read(headlines, photo, other) {
+      result is some(shade) and shade.opacity <= other.opacity
+    }
   }
 
-  claim if result is none {
-    every behind: Rgb { not @contrast.is_met(@ink, behind) }
-  }
-
-  // At full opacity, the photo makes no difference.
-  proof color.extremes_contrast_most(@contrast, @ink)
-  prove if @contrast.is_met(@ink, black) { @reads(photo, Shade { tone: :dark, opacity: 255 }) }
-  prove if @contrast.is_met(@ink, white) { @reads(photo, Shade { tone: :pale, opacity: 255 }) }
-
-  var hardest_row = 0
+  // Each tone has its own, since dark shades may keep failing one headline, and pale ones another.
+  var hardest_for_dark = Row { headline: 0, number: 0 }, hardest_for_pale = hardest_for_dark
   for opacity in 0..256 {
     // Every lighter shade has been tried.
     invariant every other: Shade {
-      if other.opacity < opacity { not @reads(photo, other) }
+      if other.opacity < opacity { not all_read(headlines, photo, other) }
     }
 
     dark = Shade { tone: :dark, opacity: u8(opacity) }
     pale = Shade { ..dark, tone: :pale }
-    hardest_row = @unreadable_row(photo, dark, hardest_row) else return dark
-    hardest_row = @unreadable_row(photo, pale, hardest_row) else return pale
+    hardest_for_dark = unreadable_among(headlines, photo, dark, hardest_for_dark) else return dark
+    hardest_for_pale = unreadable_among(headlines, photo, pale, hardest_for_pale) else return pale
   }
 
   none
 }
 
+// At full opacity, the photo makes no difference.
+pub proof fn some_shade_serves(headline: Headline, photo: Picture) {
+  require headline.is_inside(photo)
+  claim every behind: Rgb {
+    if headline.contrast.is_met(headline.ink, behind) {
+      headline.reads(photo, Shade { tone: :dark, opacity: 255 })
+        or headline.reads(photo, Shade { tone: :pale, opacity: 255 })
+    }
+  }
+
+  color.extremes_contrast_most(headline.contrast, headline.ink)
+}
+
+// A row of one of several headlines.
+data Row { headline: Size, number: Size }
+
+spec fn Row.is_among(self, headlines: [Headline]) -> Bool {
+  @headline < headlines.size and @number <= headlines[@headline].stencil.height
+}
+
 // The search begins at `first`, where the last shade failed, as most shades fail there too.
+fn unreadable_among(headlines: [Headline], photo: Picture, shade: Shade, first: Row) -> Row? {
+  proved require first.is_among(headlines) and every each in headlines { each.is_inside(photo) }
+  claim (result is none) == all_read(headlines, photo, shade)
+  claim if result is some(row) { row.is_among(headlines) }
+
+  if headlines[first.headline].unreadable_row(photo, shade, first.number) is some(number) {
+    return Row { ..first, number }
+  }
+
+  for at, headline in headlines {
+    if at != first.headline and headline.unreadable_row(photo, shade, 0) is some(number) {
+      return Row { headline: at, number }
+    }
+  }
+
+  none
+}
+
 fn Headline.unreadable_row(self, photo: Picture, shade: Shade, first: Int) -> Int? {
   proved require @is_inside(photo) and 0 <= first <= @stencil.height
   claim (result is none) == @reads(photo, shade)

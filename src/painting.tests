@@ -4,11 +4,14 @@ import ./grid { Grid }
 const solid = Cover { letter: 255, backing: 255 }
 const usual = Contrast { hundredths: 450 }
 
+fn column(y: Length, height: Length, ink: Rgb, contrast: Contrast) -> Headline {
+  Headline { stencil: Grid.filled_by(1, height, (_, _) => solid), x: 0, y, ink, contrast }
+}
+
 // Returns the shade for a column of solid letter pixels over these colors.
 fn shade_for(behind: [Rgb], ink: Rgb, contrast: Contrast) -> Shade? {
-  stencil = Grid.filled_by(1, behind.size, (_, _) => solid)
   photo = Grid.filled_by(1, behind.size, (_, y) => behind[y])
-  Headline { stencil, x: 0, y: 0, ink, contrast }.lightest_shade(photo)
+  lightest_shade([column(0, behind.size, ink, contrast)], photo)
 }
 
 expect shade_for([black, gray(0x76)], white, usual) == Shade { tone: :dark, opacity: 0 }
@@ -32,6 +35,38 @@ test "it agrees with trying every shade" (behind: [Rgb; 4], ink: Rgb, contrast: 
   expect shade_for(behind, ink, contrast) == enough.min_by(shade => shade.opacity)
 }
 
+// The same for two columns of two pixels, one above the other.
+fn shared_shade(behind: [Rgb; 4], inks: [Rgb; 2], contrast: Contrast) -> Shade? {
+  photo = Grid.filled_by(1, 4, (_, y) => behind[y])
+  lightest_shade([column(0, 2, inks[0], contrast), column(2, 2, inks[1], contrast)], photo)
+}
+
+test "a shared shade can be darker than either headline would need alone" {
+  behind = [white, white, gray(70), gray(70)]
+  expect shared_shade(behind, [gray(140); 2], Contrast { hundredths: 300 })?.opacity == 255 - 65
+}
+
+test "white and black letters can only share a shade at a low contrast" {
+  expect shared_shade([white; 4], [white, black], usual)?.opacity == 255 - 0x76
+  expect shared_shade([white; 4], [white, black], Contrast { hundredths: 700 }) is none
+}
+
+type Modest = Int where 100 <= it <= 600
+
+test "a shared shade agrees with trying every shade" (
+  behind: [Rgb; 4],
+  inks: [Rgb; 2],
+  hundredths: Modest,
+) {
+  contrast = Contrast { hundredths }
+  shades = Tone.all.flat_map(tone => List.filled_by(256, n => Shade { tone, opacity: u8(n) }))
+  enough = shades.filter(shade => {
+    [0, 1, 2, 3].all(y => contrast.is_met(inks[y / 2], shade.over(behind[y])))
+  })
+
+  expect shared_shade(behind, inks, contrast) == enough.min_by(shade => shade.opacity)
+}
+
 // A letter's edge, from its middle outward, one pixel in from the photo's corner.
 fn edge() -> Headline {
   covers = [(255, 255), (128, 255), (0, 255), (0, 128), (0, 0)].map(((letter, backing)) => {
@@ -43,7 +78,7 @@ fn edge() -> Headline {
 
 test "only solid pixels call for shading" {
   photo = Grid.filled_by(7, 2, (x, y) => if x == 1 and y == 1 { black } else { white })
-  expect edge().lightest_shade(photo)?.opacity == 0
+  expect lightest_shade([edge()], photo)?.opacity == 0
 }
 
 test "the shade goes on first, and the letters over it" {
