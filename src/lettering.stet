@@ -67,14 +67,18 @@ spec fn width_of(characters: [Char]) -> Int {
 // The clear space around the letters in a mask, which shading may fill.
 pub fn padding(size: FontSize) -> Int { size / 3 }
 
-// The size of the headline's box: the ink, in whole pixels, with a third of the size on each side.
-pub spec fn Block.width_at(self, size: Int) -> Int { box_side(@right - @left, size) }
-pub spec fn Block.height_at(self, size: Int) -> Int { box_side(@bottom - @top, size) }
+// The size of the ink, in whole pixels.
+pub spec fn Block.ink_width_at(self, size: Int) -> Int { ((@right - @left) * size + em - 1) / em }
+pub spec fn Block.ink_height_at(self, size: Int) -> Int { ((@bottom - @top) * size + em - 1) / em }
 
-spec fn box_side(dots: Int, size: Int) -> Int { (dots * size + em - 1) / em + size / 3 * 2 }
+// The size of the block's own box: the ink, with a third of the size on each side.
+pub spec fn Block.width_at(self, size: Int) -> Int { @ink_width_at(size) + size / 3 * 2 }
+pub spec fn Block.height_at(self, size: Int) -> Int { @ink_height_at(size) + size / 3 * 2 }
 
 pub proof fn grows_with_size(block: Block, size: FontSize, larger: FontSize) {
   require size <= larger
+  claim 0 <= block.ink_width_at(size) <= block.ink_width_at(larger)
+  claim 0 <= block.ink_height_at(size) <= block.ink_height_at(larger)
   claim 0 < block.width_at(size) <= block.width_at(larger)
   claim 0 < block.height_at(size) <= block.height_at(larger)
 }
@@ -83,9 +87,12 @@ pub proof fn grows_with_size(block: Block, size: FontSize, larger: FontSize) {
 pub fn Block.extent(self, size: FontSize) -> (Int, Int) {
   claim result.0 == @width_at(size) and result.1 == @height_at(size)
 
-  (padded_pixels(@right - @left, size), padded_pixels(@bottom - @top, size))
+  (width, height) = @ink_extent(size)
+  (width + 2 * padding(size), height + 2 * padding(size))
 }
 
-fn padded_pixels(dots: Int, size: FontSize) -> Int {
-  (dots * size).ceil_div(em) + 2 * padding(size)
+pub fn Block.ink_extent(self, size: FontSize) -> (Int, Int) {
+  claim result.0 == @ink_width_at(size) and result.1 == @ink_height_at(size)
+
+  (((@right - @left) * size).ceil_div(em), ((@bottom - @top) * size).ceil_div(em))
 }

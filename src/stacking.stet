@@ -1,0 +1,67 @@
+// How details go under a title: the sizes of both, and the box that holds them.
+import ./lettering { Block, FontSize, min_size, padding }
+import ./wording { Wording }
+
+// With no fixed size, they follow the title's.
+pub data Details { wording: Wording, fixed_size: FontSize? }
+
+// One wrapping of some details.
+pub data DetailBlock { block: Block, fixed_size: FontSize? }
+
+// Returns the least size of a title that has details. It can be too large for a font.
+pub fn least_title_size(detail_size: FontSize?) -> Int {
+  claim result == if detail_size is some(size) { size + (size + 1) / 2 } else { 18 }
+
+  (3 * (detail_size else min_size)).ceil_div(2)
+}
+
+// The same, for a title that may have none.
+pub fn least_size(details: read Details?) -> Int {
+  if details is some(wanted) { least_title_size(wanted.fixed_size) } else { min_size }
+}
+
+pub fn DetailBlock.size_under(self, title_size: FontSize) -> FontSize {
+  claim result == (@fixed_size else if title_size < 24 { 12 } else { title_size / 2 })
+
+  @fixed_size else max(title_size / 2, min_size)
+}
+
+// The clear space from the end of the title's ink to the start of the details'.
+fn gap(title_size: FontSize) -> Int { title_size / 2 }
+
+// The size of the box that holds both parts' ink, with a third of the title's size on each side.
+pub spec fn box_width(title: Block, details: DetailBlock?, size: FontSize) -> Int {
+  under = details else return title.width_at(size)
+  max(title.width_at(size), under.block.ink_width_at(under.size_under(size)) + size / 3 * 2)
+}
+
+pub spec fn box_height(title: Block, details: DetailBlock?, size: FontSize) -> Int {
+  under = details else return title.height_at(size)
+  title.height_at(size) + size / 2 + under.block.ink_height_at(under.size_under(size))
+}
+
+// Returns the width and height of that box, for a title of this size.
+pub fn extent(title: Block, details: read DetailBlock?, size: FontSize) -> (Int, Int) {
+  claim result.0 == box_width(title, details, size) and result.1 == box_height(title, details, size)
+
+  (width, height) = title.extent(size)
+  under = details else return (width, height)
+  (ink_width, ink_height) = under.block.ink_extent(under.size_under(size))
+  (max(width, ink_width + 2 * padding(size)), height + gap(size) + ink_height)
+}
+
+pub proof fn grows_with_size(
+  title: Block,
+  details: DetailBlock?,
+  size: FontSize,
+  larger: FontSize,
+) {
+  require size <= larger
+  claim 0 < box_width(title, details, size) <= box_width(title, details, larger)
+  claim 0 < box_height(title, details, size) <= box_height(title, details, larger)
+
+  lettering.grows_with_size(title, size, larger)
+  if details is some(under) {
+    lettering.grows_with_size(under.block, under.size_under(size), under.size_under(larger))
+  }
+}
