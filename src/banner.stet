@@ -1,7 +1,7 @@
 // Turns a photo into a banner.
 import ./color { Contrast, Rgb }
 import ./grid { Length, Picture, Rect }
-import ./layout { Layout, blocks_for, none_has_room }
+import ./layout { Layout, Wrappings }
 import ./lettering { FontSize, min_size }
 import ./painting { Headline, Shade }
 import ./placement { Room, busyness, busyness_in }
@@ -94,13 +94,13 @@ pub fn make(edit photo: Picture, request: Request) -> Design fails Refusal {
   // Its size and its line breaks are chosen by the rules in NOTES.md.
   claim if succeeds and request.size is some(size) { result.layout.size == size }
   claim if succeeds
-      and blocks_for(request.wording, photo.height) returns blocks
+      and Wrappings(request.wording, none, photo.height) returns wrappings
       and busyness(old photo) returns busy {
-    blocks.has(result.layout.block)
-      and result.layout.is_calmest_of(blocks, busy, request.room(photo.width, photo.height))
+    result.layout.is_best_of(wrappings, busy, request.room(photo.width, photo.height))
       and (request.size is not none
         or result.layout.is_nearly_largest(
-          blocks,
+          wrappings,
+          min_size,
           min(photo.width, photo.height),
           request.room(photo.width, photo.height),
         ))
@@ -109,10 +109,10 @@ pub fn make(edit photo: Picture, request: Request) -> Design fails Refusal {
   // Each refusal is true.
   claim (fails :area_outside(_, _))
     == request.protected.any(area => not area.overlaps((old photo).bounds()))
-  claim if fails :no_room and blocks_for(request.wording, photo.height) returns blocks {
+  claim if fails :no_room and Wrappings(request.wording, none, photo.height) returns wrappings {
     every size: FontSize {
       if size >= (request.size else min_size) {
-        none_has_room(blocks, size, request.room(photo.width, photo.height))
+        wrappings.have_no_room(size, request.room(photo.width, photo.height))
       }
     }
   }
@@ -128,7 +128,7 @@ pub fn make(edit photo: Picture, request: Request) -> Design fails Refusal {
 
   room = request.room(photo.width, photo.height)
   chosen = layout.choose(photo, room, request.wording, request.size) else fail :no_room
-  Layout { block, size, box } = chosen
+  Layout { block, size, box, .. } = chosen
   letters = block.mask(size)
 
   // With no solid pixel, any contrast would count as met, and white could be painted on white.

@@ -4,6 +4,7 @@ part proofs/layout
 import ./grid { Length, Picture, Rect }
 import ./lettering { Block, FontSize, min_size }
 import ./placement { Room }
+import ./stacking { DetailBlock, Details, box_height, box_width, least_size }
 import ./stencil { Stencil, has_no_faint_mark }
 import ./summed_area { SummedArea }
 import ./wording { Wording }
@@ -11,10 +12,10 @@ import ./wording { Wording }
 // Comparing every wrapping would sometimes give a tower of single words.
 const wrappings_compared = 3
 
-// `box` is where the block's mask goes, at this size.
-pub data Layout { block: Block, size: FontSize, box: Rect }
+// `block` and `size` are the title's, and `box` holds it and any details.
+pub data Layout { block: Block, size: FontSize, details: DetailBlock?, box: Rect }
 
-pub spec fn Layout.fits(self, room: Room) -> Bool { can_go_in(@block, @size, @box, room) }
+pub spec fn Layout.fits(self, room: Room) -> Bool { can_go_in(@block, @details, @size, @box, room) }
 
 // Whether a stencil's letters are this layout's, pixel for pixel.
 pub spec fn Layout.is_drawn_in(self, stencil: Stencil) -> Bool {
@@ -25,20 +26,64 @@ pub spec fn Layout.is_drawn_in(self, stencil: Stencil) -> Bool {
     }
 }
 
-spec fn can_go_in(block: Block, size: FontSize, box: Rect, room: Room) -> Bool {
-  room.is_free(box) and box.width == block.width_at(size) and box.height == block.height_at(size)
+spec fn can_go_in(
+  block: Block,
+  details: DetailBlock?,
+  size: FontSize,
+  box: Rect,
+  room: Room,
+) -> Bool {
+  room.is_free(box)
+    and box.width == box_width(block, details, size)
+    and box.height == box_height(block, details, size)
 }
 
-spec fn has_room(block: Block, size: FontSize, room: Room) -> Bool {
-  any box: Rect { can_go_in(block, size, box, room) }
+spec fn has_room(block: Block, details: DetailBlock?, size: FontSize, room: Room) -> Bool {
+  any box: Rect { can_go_in(block, details, size, box, room) }
 }
 
-pub spec fn none_has_room(blocks: [Block], size: FontSize, room: Room) -> Bool {
-  every block in blocks { not has_room(block, size, room) }
+spec fn none_has_room(blocks: [Block], details: DetailBlock?, size: FontSize, room: Room) -> Bool {
+  every block in blocks { not has_room(block, details, size, room) }
+}
+
+// The wrappings to choose from, widest first. With no details, `details` has just a none.
+pub data Wrappings { titles: List<Block>, details: List<DetailBlock?> }
+
+pub spec fn Wrappings.have_no_room(self, size: FontSize, room: Room) -> Bool {
+  every details in @details { none_has_room(@titles, details, size, room) }
+}
+
+// Whether the details are the first of their wrappings with which any of the title's has room.
+spec fn Layout.has_widest_details(self, wrappings: Wrappings, room: Room) -> Bool {
+  any at in 0..wrappings.details.size {
+    wrappings.details[at] == @details and every wider in 0..at {
+      none_has_room(wrappings.titles, wrappings.details[wider], @size, room)
+    }
+  }
+}
+
+// Whether it has all of the title's words and all of the details', each in order.
+pub spec fn Layout.spells(self, title: Wording, details: Details?) -> Bool {
+  title.is_spelled_by(@block.lines) and is_wrapping_of(@details, details)
+}
+
+spec fn is_wrapping_of(wrapped: DetailBlock?, details: Details?) -> Bool {
+  wanted = details else return wrapped is none
+  wrapped is some(under)
+    and wanted.wording.is_spelled_by(under.block.lines)
+    and under.fixed_size == wanted.fixed_size
+}
+
+// Whether its line breaks and its place are the ones that the rules give at its size.
+pub spec fn Layout.is_best_of(self, wrappings: Wrappings, busy: SummedArea, room: Room) -> Bool {
+  wrappings.titles.has(@block)
+    and @has_widest_details(wrappings, room)
+    and @is_calmest_of(wrappings.titles, busy, room)
+    and @is_in_calmest_place(busy, room)
 }
 
 // Whether there's no calmer free place for a box of the same shape.
-pub spec fn Layout.is_in_calmest_place(self, busy: SummedArea, room: Room) -> Bool {
+spec fn Layout.is_in_calmest_place(self, busy: SummedArea, room: Room) -> Bool {
   every other: Rect {
     if other.width == @box.width and other.height == @box.height and room.is_free(other) {
       busy.sum_in(@box) <= busy.sum_in(other)
@@ -47,9 +92,9 @@ pub spec fn Layout.is_in_calmest_place(self, busy: SummedArea, room: Room) -> Bo
 }
 
 // Whether none of the first three blocks that have room could go anywhere calmer for its area.
-pub spec fn Layout.is_calmest_of(self, blocks: [Block], busy: SummedArea, room: Room) -> Bool {
+spec fn Layout.is_calmest_of(self, blocks: [Block], busy: SummedArea, room: Room) -> Bool {
   every at in 0..blocks.size {
-    if blocks[..at].count(block => has_room(block, @size, room)) < 3 {
+    if blocks[..at].count(block => has_room(block, @details, @size, room)) < 3 {
       @is_as_calm_as(blocks[at], busy, room)
     }
   }
@@ -57,107 +102,165 @@ pub spec fn Layout.is_calmest_of(self, blocks: [Block], busy: SummedArea, room: 
 
 spec fn Layout.is_as_calm_as(self, block: Block, busy: SummedArea, room: Room) -> Bool {
   every other: Rect {
-    if can_go_in(block, @size, other, room) {
+    if can_go_in(block, @details, @size, other, room) {
       busy.sum_in(@box) * (other.width * other.height)
         <= busy.sum_in(other) * (@box.width * @box.height)
     }
   }
 }
 
-// Whether the size is a tenth of the photo's shorter side, or else within a tenth of the largest
-// below that to have room.
-pub spec fn Layout.is_nearly_largest(self, blocks: [Block], shorter_side: Int, room: Room) -> Bool {
-  @size <= max(shorter_side / 10, 12) and every larger: FontSize {
+// Whether the size is a tenth of the photo's shorter side or `least`, whichever is larger, or else
+// within a tenth of the largest below that to have room.
+pub spec fn Layout.is_nearly_largest(
+  self,
+  wrappings: Wrappings,
+  least: Int,
+  shorter_side: Int,
+  room: Room,
+) -> Bool {
+  least <= @size <= max(shorter_side / 10, least) and every larger: FontSize {
     if larger <= shorter_side / 10 and larger * 9 / 10 > @size {
-      none_has_room(blocks, larger, room)
+      wrappings.have_no_room(larger, room)
     }
   }
 }
 
+pub fn Wrappings.new(title: Wording, details: read Details?, photo_height: Length) -> Wrappings {
+  claim every block in result.titles { title.is_spelled_by(block.lines) }
+  claim every wrapped in result.details { is_wrapping_of(wrapped, details) }
+
+  titles = blocks_for(title, photo_height)
+  wanted = details else return Wrappings { titles, details: [none] }
+  blocks = blocks_for(wanted.wording, photo_height)
+  Wrappings {
+    titles,
+    details: blocks.map(block => some(DetailBlock { block, fixed_size: wanted.fixed_size })),
+  }
+}
+
 // Returns the wording's wrappings, widest first, apart from those that are too tall at any size.
-pub fn blocks_for(wording: Wording, photo_height: Length) -> List<Block> {
+fn blocks_for(wording: Wording, photo_height: Length) -> List<Block> {
   claim every block in result { wording.is_spelled_by(block.lines) }
 
   // Lines are over `min_size` apart, but the first and the last may have very little ink.
   wording.wrappings(photo_height / min_size + 1).map(lines => Block(lines))
 }
 
-// Returns none if there's no room for the wording. With no fixed size, it starts at a tenth of the
-// photo's shorter side, and shrinks only until there's room.
-pub fn choose(photo: Picture, room: Room, wording: Wording, fixed_size: FontSize?) -> Layout? {
-  claim if result is some(layout) {
-    layout.fits(room) and wording.is_spelled_by(layout.block.lines)
-  }
-
+// Returns none if there's no room for the wording. With no fixed size, the title starts at a tenth
+// of the photo's shorter side, and shrinks only until there's room.
+pub fn choose(
+  photo: Picture,
+  room: Room,
+  wording: Wording,
+  fixed_size: FontSize?,
+  details: read Details? = none,
+) -> Layout? {
+  claim if result is some(layout) { layout.fits(room) and layout.spells(wording, details) }
   claim if result is some(layout) and fixed_size is some(size) { layout.size == size }
   claim if placement.busyness(photo) returns busy
-      and blocks_for(wording, photo.height) returns blocks {
+      and Wrappings(wording, details, photo.height) returns wrappings {
     match result {
-      some(layout) => blocks.has(layout.block)
-        and layout.is_in_calmest_place(busy, room)
-        and layout.is_calmest_of(blocks, busy, room)
+      some(layout) => layout.is_best_of(wrappings, busy, room)
       none => every size: FontSize {
-        if size >= (fixed_size else min_size) { none_has_room(blocks, size, room) }
+        if size >= (fixed_size else least_size(details)) { wrappings.have_no_room(size, room) }
       }
     }
   }
 
   claim if result is some(layout)
       and fixed_size is none
-      and blocks_for(wording, photo.height) returns blocks {
-    layout.is_nearly_largest(blocks, min(photo.width, photo.height), room)
+      and Wrappings(wording, details, photo.height) returns wrappings {
+    layout.is_nearly_largest(wrappings, least_size(details), min(photo.width, photo.height), room)
   }
 
   busy = placement.busyness(photo)
-  blocks = blocks_for(wording, photo.height)
-  var size = fixed_size else max(min(photo.width, photo.height) / 10, min_size)
+  wrappings = Wrappings(wording, details, photo.height)
+  least = try FontSize.of(least_size(details))
+  var size = fixed_size else max(min(photo.width, photo.height) / 10, least)
   loop {
-    invariant if fixed_size is none { size <= max(min(photo.width, photo.height) / 10, 12) }
+    invariant if fixed_size is none {
+      least <= size <= max(min(photo.width, photo.height) / 10, least)
+    }
+
     invariant if fixed_size is none {
       every larger: FontSize {
         if larger <= min(photo.width, photo.height) / 10 and larger * 9 / 10 > size {
-          none_has_room(blocks, larger, room)
+          wrappings.have_no_room(larger, room)
         }
       }
     }
 
-    found = calmest_wrapping(busy, room, blocks, size)
+    found = best_at_size(busy, room, wrappings, size)
     prove if found is none {
       every larger: FontSize {
-        if larger >= size { none_has_room(blocks, larger, room) }
+        if larger >= size { wrappings.have_no_room(larger, room) }
       }
     } by {
-      no_room_when_larger(blocks, size, room)
+      no_room_when_larger(wrappings, size, room)
     }
 
-    if found is not none or fixed_size is not none or size == min_size { return found }
-    size = max(size * 9 / 10, min_size)
+    if found is not none or fixed_size is not none or size == least { return found }
+    size = max(size * 9 / 10, least)
   }
 }
 
-fn calmest_wrapping(busy: SummedArea, room: Room, blocks: [Block], size: FontSize) -> Layout? {
+// The details are only wrapped to make room, so that a date isn't split just to reach a calmer
+// place.
+fn best_at_size(busy: SummedArea, room: Room, wrappings: Wrappings, size: FontSize) -> Layout? {
   claim if result is some(layout) {
-    layout.fits(room) and layout.size == size and blocks.has(layout.block)
+    layout.fits(room) and layout.size == size and layout.is_best_of(wrappings, busy, room)
+  }
+
+  claim if result is none { wrappings.have_no_room(size, room) }
+
+  for at, details in wrappings.details {
+    invariant every wider in 0..at {
+      none_has_room(wrappings.titles, wrappings.details[wider], size, room)
+    }
+
+    found = calmest_wrapping(busy, room, wrappings.titles, details, size)
+    if found is not none { return found }
+  }
+
+  none
+}
+
+fn calmest_wrapping(
+  busy: SummedArea,
+  room: Room,
+  blocks: [Block],
+  details: DetailBlock?,
+  size: FontSize,
+) -> Layout? {
+  claim if result is some(layout) {
+    layout.fits(room)
+      and layout.size == size
+      and layout.details == details
+      and blocks.has(layout.block)
   }
 
   claim if result is some(layout) { layout.is_in_calmest_place(busy, room) }
   claim if result is some(layout) { layout.is_calmest_of(blocks, busy, room) }
-  claim if result is none { none_has_room(blocks, size, room) }
+  claim if result is none { none_has_room(blocks, details, size, room) }
 
   var best: Layout? = none, compared = 0
   for at, block in blocks {
-    invariant compared == blocks[..at].count(each => has_room(each, size, room)) and compared < 3
+    invariant compared == blocks[..at].count(each => has_room(each, details, size, room))
+      and compared < 3
     invariant if best is some(layout) {
-      layout.fits(room) and layout.size == size and blocks.has(layout.block)
+      layout.fits(room)
+        and layout.size == size
+        and layout.details == details
+        and blocks.has(layout.block)
     }
 
     invariant if best is some(layout) {
       every i in 0..at { layout.is_as_calm_as(blocks[i], busy, room) }
     }
 
-    invariant if best is none { none_has_room(blocks[..at], size, room) }
+    invariant if best is none { none_has_room(blocks[..at], details, size, room) }
 
-    layout = placed(busy, room, block, size) else continue
+    layout = placed(busy, room, block, details, size) else continue
     if best is some(rival) and not is_calmer(layout.box, rival.box, busy) {
       proof calmer_still(rival, layout, block, busy, room)
     } else {
@@ -173,7 +276,7 @@ fn calmest_wrapping(busy: SummedArea, room: Room, blocks: [Block], size: FontSiz
     compared += 1
     if compared == wrappings_compared {
       prove every i in at + 1..blocks.size {
-        blocks[..i].count(each => has_room(each, size, room)) >= 3
+        blocks[..i].count(each => has_room(each, details, size, room)) >= 3
       }
 
       break
@@ -183,20 +286,29 @@ fn calmest_wrapping(busy: SummedArea, room: Room, blocks: [Block], size: FontSiz
   best
 }
 
-// Returns the block in the calmest place that it has at this size.
-fn placed(busy: SummedArea, room: Room, block: Block, size: FontSize) -> Layout? {
-  claim (result is not none) == has_room(block, size, room)
+// Returns the block and its details in the calmest place that they have at this size.
+fn placed(
+  busy: SummedArea,
+  room: Room,
+  block: Block,
+  details: DetailBlock?,
+  size: FontSize,
+) -> Layout? {
+  claim (result is not none) == has_room(block, details, size, room)
   claim if result is some(layout) {
-    layout.fits(room) and layout.size == size and layout.block == block
+    layout.fits(room)
+      and layout.size == size
+      and layout.details == details
+      and layout.block == block
   }
 
   claim if result is some(layout) {
     layout.is_in_calmest_place(busy, room) and layout.is_as_calm_as(block, busy, room)
   }
 
-  (width, height) = block.extent(size)
+  (width, height) = stacking.extent(block, details, size)
   if width > room.frame.width or height > room.frame.height { return none }
-  Layout { block, size, box: try room.calmest(busy, width, height) }
+  Layout { block, size, details, box: try room.calmest(busy, width, height) }
 }
 
 // Compares two boxes' busyness for their areas, with no rounding.

@@ -55,7 +55,7 @@ fn plain_layout(photo: Picture, room: Room, wording: Wording) -> Layout? {
     placed = wording.wrappings(99).filter_map(lines => {
       block = Block(lines)
       mask = block.mask(size)
-      Layout { block, size, box: try room.calmest(busy, mask.width, mask.height) }
+      Layout { block, size, details: none, box: try room.calmest(busy, mask.width, mask.height) }
     })
 
     if placed.is_empty() { continue }
@@ -110,4 +110,117 @@ test "there may be no room at any size" {
   expect lay_out(flat(), "m".repeat(40), none) is none
   expect lay_out(flat(), "Tea", (1 << 31) - 1) is none
   expect lay_out(noise(1, 1, 0), "Tea", none) is none
+}
+
+fn lay_out_notice(
+  photo: Picture,
+  title: Str,
+  details: Str,
+  size: FontSize?,
+  detail_size: FontSize? = none,
+  protected: List<Rect> = [],
+) -> Layout? {
+  room = Room { frame: photo.bounds(), protected }
+  choose(photo, room, Wording(title), size, Details {
+    wording: Wording(details),
+    fixed_size: detail_size,
+  })
+}
+
+fn right_of(x: Length) -> List<Rect> { [Rect { x, y: 0, width: 400, height: 400 }] }
+
+test "the title wraps to reach a calmer place, but its details don't" {
+  layout = lay_out_notice(with_calm_strip(90), "Harvest Supper", "Sunday at 4 pm", 18)
+  expect layout?.block.lines == ["Harvest", "Supper"]
+  expect layout?.details?.block.lines == ["Sunday at 4 pm"]
+}
+
+test "the details wrap only if no wrapping of the title leaves them room" {
+  // On one line, the details have 105 pixels of ink, and the box adds 6 on each side.
+  (free, lines) = each((117, 1), (116, 2))
+  layout = lay_out_notice(flat(), "Harvest Supper", "Sunday at 4 pm", 18, protected: right_of(free))
+  expect layout?.block.lines.size == 2 and layout?.details?.block.lines.size == lines
+}
+
+test "the details wrap before the title shrinks" {
+  layout = lay_out_notice(flat(), "Tea", "Sunday at 4 pm", none, protected: right_of(100))
+  expect layout?.size == 20 and layout?.details?.block.lines == ["Sunday", "at 4 pm"]
+}
+
+test "a title starts at its least size, if that's over a tenth of the photo" {
+  expect lay_out_notice(noise(100, 100, 0), "Tea", "at 4", none)?.size == 18
+  expect lay_out_notice(flat(), "Tea", "at 4", none, 17)?.size == 26
+}
+
+test "a title with details shrinks by the usual steps, and stops at its least size" {
+  (detail_size, expected): (FontSize?, List<Int>) =
+    each((none, [40, 36, 32, 28, 25, 22, 19, 18, 0]), (17, [40, 36, 32, 28, 26, 0]))
+  photo = Grid.filled_by(400, 400, (_, _) => gray(50))
+  sizes = List.filled_by(29, n => {
+    (width, _) = Block(["Supper"]).extent(40 - n)
+    lay_out_notice(photo, "Supper", "at 4", none, detail_size, right_of(width))?.size else 0
+  })
+
+  expect Set.of(sizes).keys() == expected
+}
+
+test "details can leave no room" {
+  expect lay_out_notice(flat(), "Tea", "m".repeat(40), none) is none
+  expect lay_out_notice(flat(), "Tea", "a\n".repeat(40), none) is none
+  expect lay_out_notice(flat(), "Tea", "at 4", none, each(200, 1 << 30, (1 << 31) - 1)) is none
+}
+
+// Returns the size of a block's ink, from its mask.
+fn plain_ink(block: Block, size: FontSize) -> (Int, Int) {
+  mask = block.mask(size)
+  (mask.width - size / 3 * 2, mask.height - size / 3 * 2)
+}
+
+// The rules in NOTES.md for a title with details.
+fn plain_notice(photo: Picture, room: Room, title: Wording, details: Details) -> Layout? {
+  busy = placement.busyness(photo)
+  least = if details.fixed_size is some(size) { (3 * size + 1) / 2 } else { 18 }
+  var sizes: List<FontSize> = [max(min(photo.width, photo.height) / 10, least)]
+  while sizes.last() is some(last) and last > least { sizes.push(max(last * 9 / 10, least)) }
+  for size in sizes {
+    for detail_lines in details.wording.wrappings(99) {
+      under = DetailBlock { block: Block(detail_lines), fixed_size: details.fixed_size }
+      lower = plain_ink(under.block, details.fixed_size else max(size / 2, 12))
+      placed = title.wrappings(99).filter_map(lines => {
+        upper = plain_ink(Block(lines), size)
+        width = max(upper.0, lower.0) + size / 3 * 2
+        height = upper.1 + size / 2 + lower.1 + size / 3 * 2
+        Layout {
+          block: Block(lines),
+          size,
+          details: under,
+          box: try room.calmest(busy, width, height),
+        }
+      })
+
+      if placed.is_empty() { continue }
+      return placed.first_items(3).min_by(layout => {
+        F64(busy.total(layout.box)) / F64(layout.box.width * layout.box.height)
+      })
+    }
+  }
+
+  none
+}
+
+type SmallSize = FontSize where it <= 20
+
+test "with details, it agrees with a plain version" (
+  words: [Word; 7],
+  fixed_size: SmallSize?,
+  strengths: [Tenth; 9],
+  kept: [Tenth; 2],
+) {
+  photo =
+    Grid.filled_by(300, 270, (x, y) => gray(u8((x + y) % 2 * strengths[y / 90 * 3 + x / 100])))
+  area = Rect { x: 30 * kept[0], y: 27 * kept[1], width: 150, height: 200 }
+  room = Room { frame: photo.bounds(), protected: [area] }
+  title = Wording(words[..4].map(word => word.name).join(" "))
+  details = Details { wording: Wording(words[4..].map(word => word.name).join(" ")), fixed_size }
+  expect choose(photo, room, title, none, details) == plain_notice(photo, room, title, details)
 }
