@@ -1,4 +1,6 @@
-// How details go under a title: the sizes of both, and the box that holds them.
+// How details go under a title: the sizes of both, the box that holds them, and where
+// each is drawn in it.
+import ./grid { Grid, Mask, Rect }
 import ./lettering { Block, FontSize, min_size, padding }
 import ./wording { Wording }
 
@@ -48,6 +50,57 @@ pub fn extent(title: Block, details: read DetailBlock?, size: FontSize) -> (Int,
   under = details else return (width, height)
   (ink_width, ink_height) = under.block.ink_extent(under.size_under(size))
   (max(width, ink_width + 2 * padding(size)), height + gap(size) + ink_height)
+}
+
+// A title or its details, in a band of the box's rows that's all its own, so that each pixel has
+// one color of letters and one shade. `ink_top` is the photo's row where its ink starts.
+pub data Part { block: Block, size: FontSize, band: Rect, ink_top: Int }
+
+// The title's band is as tall as its box would be if it were alone.
+pub fn title_part(title: Block, size: FontSize, box: Rect) -> Part {
+  (_, height) = title.extent(size)
+  Part { block: title, size, band: Rect { ..box, height }, ink_top: box.y + padding(size) }
+}
+
+// The details have the rest of the box. That's about a sixth of the title's size above their ink,
+// which is enough for their outline.
+pub fn DetailBlock.part_under(self, title: Part, box: Rect) -> Part {
+  top = title.band.bottom()
+  Part {
+    block: @block,
+    size: @size_under(title.size),
+    band: Rect { ..box, y: top, height: box.bottom() - top },
+    ink_top: top - padding(title.size) + gap(title.size),
+  }
+}
+
+// Returns a mask of the band, with the block's own mask centered in it.
+pub fn Part.letters(self) -> Mask {
+  claim result.width == @band.width and result.height == @band.height
+  claim every y in 0..result.height {
+    every x in 0..result.width { result.rows[y][x] == @letter_at(x, y) }
+  }
+
+  alone = @block.mask(@size)
+  left = (@band.width - alone.width) / 2
+  top = @ink_top - padding(@size) - @band.y
+
+  // Large details have more padding than the band has rows above their ink.
+  if alone.rows[..max(-top, 0)].any(row => row.any(covered => covered > 0)) {
+    panic("a mask's padding has no ink")
+  }
+
+  Grid.filled_by(@band.width, @band.height, (x, y) => {
+    if alone.bounds().contains(x - left, y - top) { alone.at(x - left, y - top) } else { 0 }
+  })
+}
+
+// What a pixel of the band should be.
+pub spec fn Part.letter_at(self, x: Int, y: Int) -> Int {
+  column = x - (@band.width - @block.ink_width_at(@size)) / 2 + @size / 3
+  row = @band.y + y - @ink_top + @size / 3
+  is_near = 0 <= column < @block.width_at(@size) and 0 <= row < @block.height_at(@size)
+  if is_near { @block.letter_at(@size, column, row) } else { 0 }
 }
 
 pub proof fn grows_with_size(

@@ -1,6 +1,6 @@
 // The shapes that are painted: the letters, and the outline or panel that may back them.
 import ./distance
-import ./grid { Grid, Mask }
+import ./grid { Grid, Length, Mask }
 import ./lettering { FontSize, padding }
 
 pub type Backing = outline | panel
@@ -32,7 +32,14 @@ spec fn is_beside_more_ink(stencil: Stencil, x: Int, y: Int) -> Bool {
   }
 }
 
-pub fn Backing.around(self, letters: Mask, size: FontSize) -> Stencil {
+// The mask may be just a band of a panel's box, which then has more rows above or below it.
+pub fn Backing.around(
+  self,
+  letters: Mask,
+  size: FontSize,
+  above: Length = 0,
+  below: Length = 0,
+) -> Stencil {
   claim result.width == letters.width and result.height == letters.height
   claim every y in 0..letters.height {
     every x in 0..letters.width { result.rows[y][x].letter == letters.rows[y][x] }
@@ -40,7 +47,7 @@ pub fn Backing.around(self, letters: Mask, size: FontSize) -> Stencil {
 
   match self {
     :outline => outlined(letters, radius: max(size / 12, 2))
-    :panel => paneled(letters, radius: padding(size) * 2 / 3)
+    :panel => paneled(letters, padding(size) * 2 / 3, above, below)
   }
 }
 
@@ -51,11 +58,11 @@ fn outlined(letters: Mask, radius: Int) -> Stencil {
   })
 }
 
-// The panel fills the mask, apart from its rounded corners.
-fn paneled(letters: Mask, radius: Int) -> Stencil {
+// The panel fills the box, apart from its rounded corners.
+fn paneled(letters: Mask, radius: Int, above: Length, below: Length) -> Stencil {
   Grid.filled_by(letters.width, letters.height, (x, y) => {
     across = max(radius - min(x, letters.width - 1 - x), 0)
-    down = max(radius - min(y, letters.height - 1 - y), 0)
+    down = max(radius - min(above + y, below + letters.height - 1 - y), 0)
     Cover { letter: letters.at(x, y), backing: within(radius, across * across + down * down) }
   })
 }

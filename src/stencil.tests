@@ -54,6 +54,14 @@ test "a panel's corners grow with the font" {
     == radius
 }
 
+test "a panel's bands join up into one panel" {
+  cut = each(0..=30)
+  whole = Backing.panel.around(Grid.filled_by(40, 30, (_, _) => u8(0)), 45)
+  upper = Backing.panel.around(Grid.filled_by(40, cut, (_, _) => u8(0)), 45, below: 30 - cut)
+  lower = Backing.panel.around(Grid.filled_by(40, 30 - cut, (_, _) => u8(0)), 45, above: cut)
+  expect upper.rows + lower.rows == whole.rows
+}
+
 type ModestSize = FontSize where it <= 100
 
 test "the backing is solid on and beside each letter, and the box doesn't cut an outline off" (
