@@ -2,12 +2,14 @@
 import ./color { Contrast, Rgb }
 import ./grid { Length, Picture, Rect }
 import ./layout { Layout, Wrappings }
-import ./lettering { FontSize, min_size }
+import ./lettering { FontSize }
 import ./painting { Headline, Shade }
 import ./placement { Room, busyness, busyness_in }
+import ./stacking { Details, Part, least_size }
 import ./stencil { Backing, has_no_faint_mark }
 import ./wording { Wording }
 
+// `wording`, `ink` and `size` are the title's.
 pub data Request {
   wording: Wording,
   protected: List<Rect>,
@@ -15,12 +17,19 @@ pub data Request {
   contrast: Contrast,
   backing: Backing,
   size: FontSize?,
+  details: Details? = none,
+  detail_ink: Rgb? = none,  // If it's none, the details have the title's.
 }
 
 // What was painted.
-pub data Design { layout: Layout, headline: Headline, shade: Shade }
+pub data Design { layout: Layout, title: Shaded, details: Shaded? }
+pub data Shaded { part: Part, headline: Headline, shade: Shade }
 
-pub type Refusal = area_outside(area: Rect, photo: Rect) | no_room | contrast_out_of_reach
+pub type Refusal =
+  | area_outside(area: Rect, photo: Rect)
+  | no_room
+  | contrast_out_of_reach
+  | no_panel_for_both
 
 pub Refusal is Shown {
   fn text(self) -> Text {
@@ -32,11 +41,14 @@ pub Refusal is Shown {
       :contrast_out_of_reach => {
         "no shading gives that contrast: ask for less, or use a color nearer to white or black"
       }
+      :no_panel_for_both => "no panel gives both colors that contrast: try --shading outline"
     }
   }
 }
 
 pub fn make(edit photo: Picture, request: Request) -> Design fails Refusal {
+  proved require if request.size is some(size) { size >= least_size(request.details) }
+
   // Protected areas are untouched.
   claim photo.width == (old photo).width and photo.height == (old photo).height
   claim every y in 0..photo.height {
@@ -47,40 +59,25 @@ pub fn make(edit photo: Picture, request: Request) -> Design fails Refusal {
     }
   }
 
-  // The shade that's painted gives every solid letter pixel its contrast, and no lighter one would.
-  claim if succeeds {
-    result.headline.ink == request.ink and result.headline.contrast == request.contrast
-  }
+  // The shades that are painted give every solid letter pixel its contrast, and no lighter ones
+  // would.
+  claim if succeeds { result.is_painted(photo, old photo) }
+  claim if succeeds { result.reads(old photo) }
+  claim if succeeds { result.is_lightest(old photo, request.backing) }
 
-  claim if succeeds { result.headline.is_painted(photo, old photo, result.shade) }
-  claim if succeeds { result.headline.reads(old photo, result.shade) }
-  claim if succeeds {
-    every other: Shade {
-      if other.opacity < result.shade.opacity { not result.headline.reads(old photo, other) }
-    }
-  }
+  // The letters that are painted are the whole wording, in the colors that were asked for.
+  claim if succeeds { result.layout.spells(request.wording, request.details) }
+  claim if succeeds { result.is_stacked() and result.is_drawn_for(request) }
 
-  // The letters that are painted are the whole wording, and the claims above cover some pixels.
-  claim if succeeds {
-    request.wording.is_spelled_by(result.layout.block.lines)
-      and result.layout.is_drawn_in(result.headline.stencil)
+  // The title is at least half as large again as its details, and none of it is level with them.
+  claim if succeeds and result.details is some(details) {
+    2 * result.title.part.size >= 3 * details.part.size
+      and result.title.headline.box().bottom() <= details.headline.y
+      and details.part.ink_top - result.title.part.ink_bottom() >= 9
   }
-
-  claim if succeeds {
-    any row in result.headline.stencil.rows {
-      any cover in row { cover.letter == 255 }
-    }
-  }
-
-  // No mark is so thin that the rule on contrast misses it.
-  claim if succeeds { has_no_faint_mark(result.headline.stencil) }
 
   // The headline is in a free place, and no other is calmer.
-  claim if succeeds {
-    result.headline.box() == result.layout.box
-      and request.allows(result.layout.box, photo.width, photo.height)
-  }
-
+  claim if succeeds { request.allows(result.layout.box, photo.width, photo.height) }
   claim if succeeds {
     every other: Rect {
       if other.width == result.layout.box.width
@@ -94,13 +91,13 @@ pub fn make(edit photo: Picture, request: Request) -> Design fails Refusal {
   // Its size and its line breaks are chosen by the rules in NOTES.md.
   claim if succeeds and request.size is some(size) { result.layout.size == size }
   claim if succeeds
-      and Wrappings(request.wording, none, photo.height) returns wrappings
+      and Wrappings(request.wording, request.details, photo.height) returns wrappings
       and busyness(old photo) returns busy {
     result.layout.is_best_of(wrappings, busy, request.room(photo.width, photo.height))
       and (request.size is not none
         or result.layout.is_nearly_largest(
           wrappings,
-          min_size,
+          least_size(request.details),
           min(photo.width, photo.height),
           request.room(photo.width, photo.height),
         ))
@@ -109,17 +106,17 @@ pub fn make(edit photo: Picture, request: Request) -> Design fails Refusal {
   // Each refusal is true.
   claim (fails :area_outside(_, _))
     == request.protected.any(area => not area.overlaps((old photo).bounds()))
-  claim if fails :no_room and Wrappings(request.wording, none, photo.height) returns wrappings {
+  claim if fails :no_room
+      and Wrappings(request.wording, request.details, photo.height) returns wrappings {
     every size: FontSize {
-      if size >= (request.size else min_size) {
+      if size >= (request.size else least_size(request.details)) {
         wrappings.have_no_room(size, request.room(photo.width, photo.height))
       }
     }
   }
 
-  claim if fails :contrast_out_of_reach {
-    every behind: Rgb { not request.contrast.is_met(request.ink, behind) }
-  }
+  claim if fails :contrast_out_of_reach { request.has_hopeless_color() }
+  claim if fails :no_panel_for_both { request.backing is :panel and request.details is not none }
 
   // Such an area is a slip, and whatever it was meant for would be left unprotected.
   if request.protected.first_where(area => not area.overlaps(photo.bounds())) is some(area) {
@@ -127,19 +124,60 @@ pub fn make(edit photo: Picture, request: Request) -> Design fails Refusal {
   }
 
   room = request.room(photo.width, photo.height)
-  chosen = layout.choose(photo, room, request.wording, request.size) else fail :no_room
-  Layout { block, size, box, .. } = chosen
-  letters = block.mask(size)
+  chosen =
+    layout.choose(photo, room, request.wording, request.size, request.details) else fail :no_room
+  design = request.design(chosen, photo)
+  design.title.headline.paint(edit photo, design.title.shade)
+  if design.details is some(details) { details.headline.paint(edit photo, details.shade) }
+  design
+}
+
+// Draws each part of the layout, and chooses its shade.
+fn Request.design(self, chosen: Layout, photo: Picture) -> Design fails Refusal {
+  upper = stacking.title_part(chosen.block, chosen.size, chosen.box)
+  title = @headline(upper, chosen, @ink)
+  under = chosen.details
+    else return Design { layout: chosen, title: shaded_alone(upper, title, photo), details: none }
+  lower = under.part_under(upper, chosen.box)
+  details = @headline(lower, chosen, @detail_ink else @ink)
+  match @backing {
+    :outline => Design {
+      layout: chosen,
+      title: shaded_alone(upper, title, photo),
+      details: shaded_alone(lower, details, photo),
+    }
+    :panel => {
+      shade = painting.lightest_shade([title, details], photo) else fail :no_panel_for_both
+      Design {
+        layout: chosen,
+        title: Shaded { part: upper, headline: title, shade },
+        details: Shaded { part: lower, headline: details, shade },
+      }
+    }
+  }
+}
+
+fn Request.headline(self, part: Part, chosen: Layout, ink: Rgb) -> Headline {
+  letters = part.letters()
 
   // With no solid pixel, any contrast would count as met, and white could be painted on white.
   if not letters.rows.any(row => row.has(255)) { panic("a wording has ink") }
-  stencil = request.backing.around(letters, size)
-  proof layout.drawn_marks_are_solid(chosen, stencil)
-  headline = Headline { stencil, x: box.x, y: box.y, ink: request.ink, contrast: request.contrast }
+
+  // Each part has an outline of its own, but only its band of the one panel.
+  stencil = @backing.around(
+    letters,
+    if @backing is :panel { chosen.size } else { part.size },
+    above: part.band.y - chosen.box.y,
+    below: chosen.box.bottom() - part.band.bottom(),
+  )
+  proof stacking.drawn_marks_are_solid(part, stencil)
+  Headline { stencil, x: part.band.x, y: part.band.y, ink, contrast: @contrast }
+}
+
+fn shaded_alone(take part: Part, take headline: Headline, photo: Picture) -> Shaded fails Refusal {
   proof painting.some_shade_serves(headline, photo)
   shade = painting.lightest_shade([headline], photo) else fail :contrast_out_of_reach
-  headline.paint(edit photo, shade)
-  Design { layout: chosen, headline, shade }
+  Shaded { part, headline, shade }
 }
 
 // The calmest place is often a corner, where a headline would look cramped without a margin.
@@ -155,4 +193,103 @@ fn Request.room(self, width: Length, height: Length) -> Room {
 spec fn Request.allows(self, box: Rect, width: Int, height: Int) -> Bool {
   nearest_edge = min(min(box.x, width - box.x - box.width), min(box.y, height - box.y - box.height))
   nearest_edge >= min(width, height) / 40 and every area in @protected { not area.overlaps(box) }
+}
+
+// Whether no color at all has the contrast with the title's, or none has it with the details'.
+spec fn Request.has_hopeless_color(self) -> Bool {
+  is_hopeless(@ink, @contrast)
+    or (@details is not none and is_hopeless(@detail_ink else @ink, @contrast))
+}
+
+spec fn is_hopeless(ink: Rgb, contrast: Contrast) -> Bool {
+  every behind: Rgb { not contrast.is_met(ink, behind) }
+}
+
+// Whether `banner` is `photo` with each part and its shade on it, and no other change.
+spec fn Design.is_painted(self, banner: Picture, photo: Picture) -> Bool {
+  banner.width == photo.width and banner.height == photo.height and every y in 0..photo.height {
+    every x in 0..photo.width { banner.rows[y][x] == @shown_at(x, y, photo.rows[y][x]) }
+  }
+}
+
+spec fn Design.shown_at(self, x: Int, y: Int, pixel: Rgb) -> Rgb {
+  if @details is some(details) and y >= details.headline.y {
+    details.headline.shown_at(x, y, pixel, details.shade)
+  } else {
+    @title.headline.shown_at(x, y, pixel, @title.shade)
+  }
+}
+
+spec fn Design.reads(self, photo: Picture) -> Bool {
+  @title.headline.reads(photo, @title.shade)
+    and if @details is some(details) { details.headline.reads(photo, details.shade) }
+}
+
+// Whether each outline would fail its own part if it were lighter, or the one panel would fail
+// either.
+spec fn Design.is_lightest(self, photo: Picture, backing: Backing) -> Bool {
+  details = @details else return @title.is_lightest(photo)
+  match backing {
+    :outline => @title.is_lightest(photo) and details.is_lightest(photo)
+    :panel => details.shade == @title.shade and every other: Shade {
+      if other.opacity < details.shade.opacity {
+        not (@title.headline.reads(photo, other) and details.headline.reads(photo, other))
+      }
+    }
+  }
+}
+
+spec fn Shaded.is_lightest(self, photo: Picture) -> Bool {
+  every other: Shade {
+    if other.opacity < @shade.opacity { not @headline.reads(photo, other) }
+  }
+}
+
+// Whether the parts are the layout's, and share out its box as NOTES.md says.
+spec fn Design.is_stacked(self) -> Bool {
+  (box, size, title) = (@layout.box, @layout.size, @title.part)
+  last = @details?.part else title
+  title.block == @layout.block
+    and title.size == size
+    and title.band == Rect { ..box, height: title.band.height }
+    and title.ink_top == box.y + size / 3
+    and title.band.bottom() == title.ink_bottom() + size / 3
+    and box.bottom() == last.ink_bottom() + size / 3
+    and box.width
+      == max(title.block.ink_width_at(size), last.block.ink_width_at(last.size)) + size / 3 * 2
+    and (@details is none) == (@layout.details is none)
+    and if @layout.details is some(under) {
+      last.block == under.block
+        and last.size == (under.fixed_size else max(size / 2, 12))
+        and last.ink_top == title.ink_bottom() + size / 2
+        and last.band.x == box.x
+        and last.band.width == box.width
+        and last.band.y == title.band.bottom()
+        and last.band.bottom() == box.bottom()
+    }
+}
+
+spec fn Design.is_drawn_for(self, request: Request) -> Bool {
+  is_drawn(@title.part, @title.headline, request.ink, request.contrast)
+    and if @details is some(details) {
+      is_drawn(
+        details.part,
+        details.headline,
+        request.detail_ink else request.ink,
+        request.contrast,
+      )
+    }
+}
+
+// Whether the headline is the part's letters, and no mark is so thin that the rule on contrast
+// misses it.
+spec fn is_drawn(part: Part, headline: Headline, ink: Rgb, contrast: Contrast) -> Bool {
+  headline.ink == ink
+    and headline.contrast == contrast
+    and headline.box() == part.band
+    and part.is_drawn_in(headline.stencil)
+    and has_no_faint_mark(headline.stencil)
+    and any row in headline.stencil.rows {
+      any cover in row { cover.letter == 255 }
+    }
 }

@@ -1,5 +1,6 @@
 import ./color { black, gray, white }
 import ./grid { Grid }
+import ./painting { Tone }
 import ./samples { noise }
 
 fn tea() -> Request {
@@ -37,7 +38,7 @@ test "a banner keeps the spec's three promises" (
   design = make(edit photo, Request { ..tea(), protected: [kept], ink, contrast, backing })
 
   var behind = List<Rgb>()
-  each_letter_pixel(design.headline, (x, y, letter) => {
+  each_letter_pixel(design.title.headline, (x, y, letter) => {
     if letter == 255 {
       expect photo.at(x, y) == ink
       behind.push(original.at(x, y))
@@ -45,9 +46,9 @@ test "a banner keeps the spec's three promises" (
   })
 
   expect behind.size > 50
-  expect behind.all(pixel => contrast.is_met(ink, design.shade.over(pixel)))
-  for opacity in 0..design.shade.opacity {
-    lighter = Shade { ..design.shade, opacity: u8(opacity) }
+  expect behind.all(pixel => contrast.is_met(ink, design.title.shade.over(pixel)))
+  for opacity in 0..design.title.shade.opacity {
+    lighter = Shade { ..design.title.shade, opacity: u8(opacity) }
     expect behind.any(pixel => not contrast.is_met(ink, lighter.over(pixel)))
   }
 
@@ -60,8 +61,8 @@ test "on a dark photo, only the letters are painted" {
   original = noise(90, 50, 0, high: 100)
   var photo = copy original
   design = make(edit photo, Request { ..tea(), backing: each(Backing.all) })
-  expect design.shade.opacity == 0
-  each_letter_pixel(design.headline, (x, y, letter) => {
+  expect design.title.shade.opacity == 0
+  each_letter_pixel(design.title.headline, (x, y, letter) => {
     if letter > 0 { photo.set(x, y, original.at(x, y)) }
   })
 
@@ -71,8 +72,7 @@ test "on a dark photo, only the letters are painted" {
 test "the shading has the shape that was asked for, at the font's size" {
   backing = each(Backing.all)
   var photo = Grid.filled_by(90, 90, (_, _) => white)
-  box = make(edit photo, Request { ..tea(), wording: Wording("I"), backing, size: 60 }).headline
-    .box()
+  box = make(edit photo, Request { ..tea(), wording: Wording("I"), backing, size: 60 }).layout.box
 
   // The bar is 20 pixels into the box, and an outline at this size is 5 thick.
   middle = photo.rows[box.y + box.height / 2]
@@ -91,7 +91,7 @@ test "a headline that's drawn to a corner stops a 40th of the shorter side from 
     gray(u8((x + y) % 2 * (across + down) / 2))
   })
 
-  box = make(edit photo, tea()).headline.box()
+  box = make(edit photo, tea()).layout.box
   expect margin == if is_left { box.x } else { width - box.right() }
   expect margin == if is_top { box.y } else { height - box.bottom() }
 }
@@ -99,14 +99,14 @@ test "a headline that's drawn to a corner stops a 40th of the shorter side from 
 test "a lone thin mark isn't painted white on white" {
   var photo = Grid.filled_by(90, 50, (_, _) => white)
   cedilla = Request { ..tea(), wording: Wording("¸"), size: each(12, 17) }
-  expect make(edit photo, cedilla).shade.opacity == 255 - 0x76
+  expect make(edit photo, cedilla).title.shade.opacity == 255 - 0x76
 }
 
 test "a thin mark beside other letters doesn't vanish into a bright sill" {
   // Only the underscore is low enough to be over the sill.
   var photo = Grid.filled_by(90, 22, (_, y) => if y < 16 { black } else { white })
   design = make(edit photo, Request { ..tea(), wording: Wording("St_Anne"), size: 14 })
-  expect design.shade.opacity == 255 - 0x76
+  expect design.title.shade.opacity == 255 - 0x76
 }
 
 test "each refusal leaves the photo as it was" {
@@ -123,4 +123,119 @@ test "each refusal leaves the photo as it was" {
   }) fails :contrast_out_of_reach
 
   expect photo == noise(90, 50, 0)
+}
+
+fn notice(details: Str, fixed_size: FontSize? = none) -> Request {
+  Request { ..tea(), details: Details { wording: Wording(details), fixed_size } }
+}
+
+// Checks that a part's solid pixels have its color, and returns the original's pixels behind them.
+fn behind_solid(headline: Headline, ink: Rgb, banner: Picture, original: Picture) -> List<Rgb> {
+  var behind = List<Rgb>()
+  each_letter_pixel(headline, (x, y, letter) => {
+    if letter == 255 {
+      expect banner.at(x, y) == ink
+      behind.push(original.at(x, y))
+    }
+  })
+
+  expect behind.size > 50
+  behind
+}
+
+// Any color can reach this contrast, and any two light ones can share a dark panel.
+type Reachable = Int where 100 <= it <= 450
+type Light = u8 where it >= 120
+
+test "a notice keeps its promises for both parts" (
+  seed: u8,
+  brightest: u8,
+  area: [Near; 4],
+  hundredths: Reachable,
+  backing: Backing,
+  light: Light,
+  detail_ink: Rgb,
+) {
+  original = noise(140, 70, seed, high: brightest)
+  kept = Rect { x: area[0], y: area[1], width: area[2], height: area[3] }
+  contrast = Contrast { hundredths }
+  inks = [gray(light), if backing is :panel { white } else { detail_ink }]
+  request = Request {
+    ..notice("Sunday"),
+    protected: [kept],
+    ink: inks[0],
+    detail_ink: inks[1],
+    contrast,
+    backing,
+  }
+
+  var photo = copy original
+  design = make(edit photo, request)
+
+  parts = [design.title, design.details else panic("it has details")]
+  enough = List.filled_by(2, at => {
+    behind = behind_solid(parts[at].headline, inks[at], photo, original)
+    every_shade().filter(shade => behind.all(pixel => contrast.is_met(inks[at], shade.over(pixel))))
+  })
+
+  for at, part in parts {
+    shared = enough[at].filter(shade => backing is :outline or enough[1 - at].has(shade))
+    expect part.shade == shared.min_by(shade => shade.opacity)
+  }
+
+  expect not kept.overlaps(design.layout.box)
+  for y, row in photo.rows {
+    for x, pixel in row {
+      expect design.layout.box.contains(x, y) or pixel == original.at(x, y)
+    }
+  }
+}
+
+fn every_shade() -> List<Shade> {
+  Tone.all.flat_map(tone => List.filled_by(256, n => Shade { tone, opacity: u8(n) }))
+}
+
+// Returns the rows of a white photo's banner that aren't all white, without the white at their
+// ends.
+fn marked_rows(request: Request) -> List<List<Rgb>> {
+  var photo = Grid.filled_by(300, 300, (_, _) => white)
+  _ = make(edit photo, request)
+  photo.rows.filter_map(row => {
+    first = try row.find_where(pixel => pixel != white)
+    last = try row.find_last_where(pixel => pixel != white)
+    copy row[first..=last]
+  })
+}
+
+test "with outlines, each part looks just as it would alone" {
+  (size, detail_size): (FontSize, FontSize) = each((18, 12), (72, 12), (72, 48))
+  title = Request { ..tea(), wording: Wording("Jig"), size }
+  details = Request { ..tea(), wording: Wording("Été"), size: detail_size, ink: gray(240) }
+  both = Request { ..title, details: notice("Été", detail_size).details, detail_ink: gray(240) }
+  expect marked_rows(both) == marked_rows(title) + marked_rows(details)
+}
+
+test "a panel is one panel over the whole box, with corners for the title's size" {
+  var photo = Grid.filled_by(300, 300, (_, _) => white)
+  design = make(edit photo, Request { ..notice("Sunday", 12), backing: :panel, size: 45 })
+  box = design.layout.box
+  widths = photo.rows[box.y..box.bottom()].map(row => {
+    (row.find_last_where(pixel => pixel == gray(0x76)) else 0) + 1 - (row.find(gray(0x76)) else 0)
+  })
+
+  expect widths[0] == box.width - 2 * 10 and widths == widths.reversed()
+  expect widths[10..widths.size - 10].all(width => width == box.width)
+}
+
+test "a refusal for the details' sake leaves the photo as it was" {
+  var photo = noise(140, 70, 0)
+  seven = Request { ..notice("Sunday"), contrast: Contrast { hundredths: 700 } }
+  expect make(edit photo, Request { ..seven, detail_ink: gray(128) }) fails :contrast_out_of_reach
+  expect make(edit photo, Request {
+    ..seven,
+    detail_ink: each(black, gray(128)),
+    backing: :panel,
+  }) fails :no_panel_for_both
+
+  expect photo == noise(140, 70, 0)
 }

@@ -5,7 +5,6 @@ import ./grid { Length, Picture, Rect }
 import ./lettering { Block, FontSize, min_size }
 import ./placement { Room }
 import ./stacking { DetailBlock, Details, box_height, box_width, least_size }
-import ./stencil { Stencil, has_no_faint_mark }
 import ./summed_area { SummedArea }
 import ./wording { Wording }
 
@@ -16,15 +15,6 @@ const wrappings_compared = 3
 pub data Layout { block: Block, size: FontSize, details: DetailBlock?, box: Rect }
 
 pub spec fn Layout.fits(self, room: Room) -> Bool { can_go_in(@block, @details, @size, @box, room) }
-
-// Whether a stencil's letters are this layout's, pixel for pixel.
-pub spec fn Layout.is_drawn_in(self, stencil: Stencil) -> Bool {
-  stencil.width == @block.width_at(@size)
-    and stencil.height == @block.height_at(@size)
-    and every y in 0..stencil.height {
-      every x in 0..stencil.width { stencil.rows[y][x].letter == @block.letter_at(@size, x, y) }
-    }
-}
 
 spec fn can_go_in(
   block: Block,

@@ -94,12 +94,12 @@ fn write_banner(options: Options, format: Lossless) -> Design {
 }
 
 fn summary(design: Design, backing: Backing) -> Text {
-  shade = design.shade
+  shade = design.title.shade
   shading = if shade.opacity == 0 {
     "no shading"
   } else {
     "{shade.tone.name} {backing.name} at opacity {shade.opacity}/255"
   }
 
-  "size {design.layout.size} in {design.headline.box()}, {shading}"
+  "size {design.layout.size} in {design.layout.box}, {shading}"
 }

@@ -13,7 +13,7 @@ pub fn Shade.over(self, pixel: Rgb) -> Rgb {
   mix(pixel, if @tone is :dark { black } else { white }, @opacity)
 }
 
-// A stencil with its top left corner at x and y.
+// A title or its details, as a stencil with its top left corner at x and y.
 pub data Headline { stencil: Stencil, x: Length, y: Length, ink: Rgb, contrast: Contrast }
 
 pub fn Headline.box(self) -> Rect {
@@ -46,7 +46,7 @@ pub spec fn Headline.is_painted(self, banner: Picture, photo: Picture, shade: Sh
   }
 }
 
-spec fn Headline.shown_at(self, x: Int, y: Int, pixel: Rgb, shade: Shade) -> Rgb {
+pub spec fn Headline.shown_at(self, x: Int, y: Int, pixel: Rgb, shade: Shade) -> Rgb {
   if @box().contains(x, y) {
     painted(pixel, @stencil.rows[y - @y][x - @x], shade, @ink)
   } else {

@@ -2,6 +2,7 @@
 // each is drawn in it.
 import ./grid { Grid, Mask, Rect }
 import ./lettering { Block, FontSize, min_size, padding }
+import ./stencil { Stencil, has_no_faint_mark }
 import ./wording { Wording }
 
 // With no fixed size, they follow the title's.
@@ -56,6 +57,8 @@ pub fn extent(title: Block, details: read DetailBlock?, size: FontSize) -> (Int,
 // one color of letters and one shade. `ink_top` is the photo's row where its ink starts.
 pub data Part { block: Block, size: FontSize, band: Rect, ink_top: Int }
 
+pub spec fn Part.ink_bottom(self) -> Int { @ink_top + @block.ink_height_at(@size) }
+
 // The title's band is as tall as its box would be if it were alone.
 pub fn title_part(title: Block, size: FontSize, box: Rect) -> Part {
   (_, height) = title.extent(size)
@@ -95,8 +98,15 @@ pub fn Part.letters(self) -> Mask {
   })
 }
 
+// Whether a stencil's letters are this part's, pixel for pixel.
+pub spec fn Part.is_drawn_in(self, stencil: Stencil) -> Bool {
+  stencil.width == @band.width and stencil.height == @band.height and every y in 0..stencil.height {
+    every x in 0..stencil.width { stencil.rows[y][x].letter == @letter_at(x, y) }
+  }
+}
+
 // What a pixel of the band should be.
-pub spec fn Part.letter_at(self, x: Int, y: Int) -> Int {
+spec fn Part.letter_at(self, x: Int, y: Int) -> Int {
   column = x - (@band.width - @block.ink_width_at(@size)) / 2 + @size / 3
   row = @band.y + y - @ink_top + @size / 3
   is_near = 0 <= column < @block.width_at(@size) and 0 <= row < @block.height_at(@size)
@@ -117,4 +127,10 @@ pub proof fn grows_with_size(
   if details is some(under) {
     lettering.grows_with_size(under.block, under.size_under(size), under.size_under(larger))
   }
+}
+
+// A pixel that's left partly covered has a better covered neighbor, which is drawn no fainter.
+pub proof fn drawn_marks_are_solid(part: Part, stencil: Stencil) {
+  require part.is_drawn_in(stencil)
+  claim has_no_faint_mark(stencil)
 }

@@ -81,9 +81,3 @@ proof fn shrinks_in_place(
     room,
   )
 }
-
-// A pixel that's left partly covered has a better covered neighbor, which is drawn no fainter.
-pub proof fn drawn_marks_are_solid(layout: Layout, stencil: Stencil) {
-  require layout.is_drawn_in(stencil)
-  claim has_no_faint_mark(stencil)
-}
