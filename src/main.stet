@@ -7,6 +7,8 @@ import ./color { Contrast, Rgb }
 import ./formats/picture_file { Lossless }
 import ./grid { Rect }
 import ./lettering { FontSize }
+import ./painting { Shade }
+import ./stacking { Details, least_title_size }
 import ./stencil { Backing }
 import ./wording { Wording }
 
@@ -23,7 +25,14 @@ data Options {
   color: Rgb = color.white,                           // the letters' color: white, black or RRGGBB
   shading: Backing = :outline,                        // the shape of any shading
   size: FontSize?,                                    // the font's size, or else it's made to fit
+  details: List<Text>,                                // a smaller line to go under the LINEs
+  detail_size: FontSize?,                             // the details' size, or else half of --size
+  detail_color: Rgb?,                                 // the details' color, or else --color
 }
+  where details.size > 0 or detail_size is none, "--detail-size needs a --detail",
+    details.size > 0 or detail_color is none, "--detail-color needs a --detail",
+    details.size == 0 or if size is some(fixed) { fixed >= least_title_size(detail_size) },
+    "--size must be at least 1.5 times --detail-size, or 18 without it"
 
 type Lines = List<Text> where it.size > 0
 
@@ -35,7 +44,10 @@ Options is cli.Cli {
   contrast as "--contrast RATIO",
   color as "--color COLOR",
   shading as "--shading",
-  size as "--size PIXELS"
+  size as "--size PIXELS",
+  details as "-d --detail LINE",
+  detail_size as "--detail-size PIXELS",
+  detail_color as "--detail-color COLOR"
 }
 
 fn main() -> u8 {
@@ -47,7 +59,12 @@ fn main() -> u8 {
     return io.report(1, "banner: {system.unquoted_line("{e}")}")
   }
 
-  Console.print(summary(design, options.shading))
+  title_shading = shading(design.title.shade, options.shading)
+  Console.print("size {design.layout.size} in {design.layout.box}, {title_shading}")
+  if design.details is some(details) {
+    Console.print("details at size {details.part.size}, {shading(details.shade, options.shading)}")
+  }
+
   0
 }
 
@@ -73,7 +90,17 @@ fn write_banner(options: Options, format: Lossless) -> Design {
         contrast: options.contrast,
         backing: options.shading,
         size: options.size,
+        details: request.details,
+        detail_ink: options.detail_color,
       }
+  }
+
+  claim before banner.make(_, request) {
+    match request.details {
+      none => options.details.is_empty()
+      some(details) => Wording(options.details.join("\n")) returns wording
+        and details == Details { wording, fixed_size: options.detail_size }
+    }
   }
 
   request = Request {
@@ -83,6 +110,12 @@ fn write_banner(options: Options, format: Lossless) -> Design {
     contrast: options.contrast,
     backing: options.shading,
     size: options.size,
+    details: if options.details.is_empty() {
+      none
+    } else {
+      Details { wording: Wording(options.details.join("\n")), fixed_size: options.detail_size }
+    },
+    detail_ink: options.detail_color,
   }
 
   (source, target) = (options.photo.path(), options.out.path())
@@ -93,13 +126,7 @@ fn write_banner(options: Options, format: Lossless) -> Design {
   design
 }
 
-fn summary(design: Design, backing: Backing) -> Text {
-  shade = design.title.shade
-  shading = if shade.opacity == 0 {
-    "no shading"
-  } else {
-    "{shade.tone.name} {backing.name} at opacity {shade.opacity}/255"
-  }
-
-  "size {design.layout.size} in {design.layout.box}, {shading}"
+fn shading(shade: Shade, backing: Backing) -> Text {
+  if shade.opacity == 0 { return "no shading" }
+  "{shade.tone.name} {backing.name} at opacity {shade.opacity}/255"
 }
