@@ -5,7 +5,7 @@ import ./layout { Layout, Wrappings }
 import ./lettering { FontSize }
 import ./painting { Headline, Shade }
 import ./placement { Room, busyness, busyness_in }
-import ./stacking { Details, Part, least_size }
+import ./stacking { Details, Part, box_height, box_width, least_size }
 import ./stencil { Backing, has_no_faint_mark }
 import ./wording { Wording }
 
@@ -134,6 +134,31 @@ pub fn make(edit photo: Picture, request: Request) -> Design fails Refusal {
 
 // Draws each part of the layout, and chooses its shade.
 fn Request.design(self, chosen: Layout, photo: Picture) -> Design fails Refusal {
+  proved require chosen.box.width == box_width(chosen.block, chosen.details, chosen.size)
+  proved require chosen.box.height == box_height(chosen.block, chosen.details, chosen.size)
+  proved require (chosen.details is none) == (@details is none)
+  proved require if chosen.details is some(under) { under.size_under(chosen.size) <= chosen.size }
+  claim if succeeds {
+    result.layout == chosen and result.is_stacked() and result.is_drawn_for(self)
+  }
+
+  claim if succeeds { result.reads(photo) and result.is_lightest(photo, @backing) }
+  claim not fails :area_outside(_, _) and not fails :no_room
+  claim if fails :contrast_out_of_reach { @has_hopeless_color() }
+
+  // A panel is only refused if no shade would serve both parts in this place.
+  claim if fails :no_panel_for_both { @backing is :panel and @details is not none }
+  claim if fails :no_panel_for_both
+      and chosen.details is some(under)
+      and stacking.title_part(chosen.block, chosen.size, chosen.box) returns upper
+      and under.part_under(upper, chosen.box) returns lower
+      and @headline(upper, chosen, @ink) returns title
+      and @headline(lower, chosen, @detail_ink else @ink) returns details {
+    every shade: Shade {
+      not (title.reads(photo, shade) and details.reads(photo, shade))
+    }
+  }
+
   upper = stacking.title_part(chosen.block, chosen.size, chosen.box)
   title = @headline(upper, chosen, @ink)
   under = chosen.details
@@ -158,6 +183,9 @@ fn Request.design(self, chosen: Layout, photo: Picture) -> Design fails Refusal 
 }
 
 fn Request.headline(self, part: Part, chosen: Layout, ink: Rgb) -> Headline {
+  proved require part.fits_band()
+  claim is_drawn(part, result, ink, @contrast)
+
   letters = part.letters()
 
   // With no solid pixel, any contrast would count as met, and white could be painted on white.
@@ -175,6 +203,15 @@ fn Request.headline(self, part: Part, chosen: Layout, ink: Rgb) -> Headline {
 }
 
 fn shaded_alone(take part: Part, take headline: Headline, photo: Picture) -> Shaded fails Refusal {
+  claim if succeeds { result.part == old part and result.headline == old headline }
+  claim if succeeds {
+    result.headline.reads(photo, result.shade) and result.is_lightest(photo)
+  }
+
+  claim if fails {
+    (fails :contrast_out_of_reach) and is_hopeless((old headline).ink, (old headline).contrast)
+  }
+
   proof painting.some_shade_serves(headline, photo)
   shade = painting.lightest_shade([headline], photo) else fail :contrast_out_of_reach
   Shaded { part, headline, shade }

@@ -145,6 +145,7 @@ pub fn choose(
   fixed_size: FontSize?,
   details: read Details? = none,
 ) -> Layout? {
+  proved require if fixed_size is some(size) { size >= least_size(details) }
   claim if result is some(layout) { layout.fits(room) and layout.spells(wording, details) }
   claim if result is some(layout) and fixed_size is some(size) { layout.size == size }
   claim if placement.busyness(photo) returns busy

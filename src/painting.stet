@@ -91,9 +91,8 @@ pub fn lightest_shade(headlines: [Headline], photo: Picture) -> Shade? {
 
 // At full opacity, the photo makes no difference.
 pub proof fn some_shade_serves(headline: Headline, photo: Picture) {
-  require headline.is_inside(photo)
   claim every behind: Rgb {
-    if headline.contrast.is_met(headline.ink, behind) {
+    if headline.is_inside(photo) and headline.contrast.is_met(headline.ink, behind) {
       headline.reads(photo, Shade { tone: :dark, opacity: 255 })
         or headline.reads(photo, Shade { tone: :pale, opacity: 255 })
     }

@@ -2,7 +2,7 @@
 // each is drawn in it.
 import ./grid { Grid, Mask, Rect }
 import ./lettering { Block, FontSize, min_size, padding }
-import ./stencil { Stencil, has_no_faint_mark }
+import ./stencil { Stencil, has_no_faint_mark, is_beside_more_ink }
 import ./wording { Wording }
 
 // With no fixed size, they follow the title's.
@@ -79,6 +79,8 @@ pub fn DetailBlock.part_under(self, title: Part, box: Rect) -> Part {
 
 // Returns a mask of the band, with the block's own mask centered in it.
 pub fn Part.letters(self) -> Mask {
+  proved require @fits_band()
+  claim @is_whole()
   claim result.width == @band.width and result.height == @band.height
   claim every y in 0..result.height {
     every x in 0..result.width { result.rows[y][x] == @letter_at(x, y) }
@@ -93,24 +95,43 @@ pub fn Part.letters(self) -> Mask {
     panic("a mask's padding has no ink")
   }
 
+  prove left == @mask_left() and top == @mask_top()
   Grid.filled_by(@band.width, @band.height, (x, y) => {
     if alone.bounds().contains(x - left, y - top) { alone.at(x - left, y - top) } else { 0 }
   })
 }
 
-// Whether a stencil's letters are this part's, pixel for pixel.
-pub spec fn Part.is_drawn_in(self, stencil: Stencil) -> Bool {
-  stencil.width == @band.width and stencil.height == @band.height and every y in 0..stencil.height {
-    every x in 0..stencil.width { stencil.rows[y][x].letter == @letter_at(x, y) }
+// Where the block's own mask starts in the band.
+spec fn Part.mask_left(self) -> Int { (@band.width - @block.ink_width_at(@size)) / 2 - @size / 3 }
+spec fn Part.mask_top(self) -> Int { @ink_top - @size / 3 - @band.y }
+
+// Whether that mask ends within the band, on the left, on the right and at the bottom.
+pub spec fn Part.fits_band(self) -> Bool {
+  @block.width_at(@size) <= @band.width and @ink_bottom() + @size / 3 <= @band.bottom()
+}
+
+// Whether the band cuts off none of the ink.
+spec fn Part.is_whole(self) -> Bool {
+  @fits_band() and every row in 0..min(-@mask_top(), @block.height_at(@size)) {
+    every column in 0..@block.width_at(@size) { @block.letter_at(@size, column, row) == 0 }
   }
+}
+
+// Whether a stencil's letters are all of this part's, pixel for pixel.
+pub spec fn Part.is_drawn_in(self, stencil: Stencil) -> Bool {
+  @is_whole()
+    and stencil.width == @band.width
+    and stencil.height == @band.height
+    and every y in 0..stencil.height {
+      every x in 0..stencil.width { stencil.rows[y][x].letter == @letter_at(x, y) }
+    }
 }
 
 // What a pixel of the band should be.
 spec fn Part.letter_at(self, x: Int, y: Int) -> Int {
-  column = x - (@band.width - @block.ink_width_at(@size)) / 2 + @size / 3
-  row = @band.y + y - @ink_top + @size / 3
-  is_near = 0 <= column < @block.width_at(@size) and 0 <= row < @block.height_at(@size)
-  if is_near { @block.letter_at(@size, column, row) } else { 0 }
+  (column, row) = (x - @mask_left(), y - @mask_top())
+  is_in_mask = 0 <= column < @block.width_at(@size) and 0 <= row < @block.height_at(@size)
+  if is_in_mask { @block.letter_at(@size, column, row) } else { 0 }
 }
 
 pub proof fn grows_with_size(
@@ -133,4 +154,24 @@ pub proof fn grows_with_size(
 pub proof fn drawn_marks_are_solid(part: Part, stencil: Stencil) {
   require part.is_drawn_in(stencil)
   claim has_no_faint_mark(stencil)
+
+  (left, top) = (part.mask_left(), part.mask_top())
+  prove 0 <= left and left + part.block.width_at(part.size) <= stencil.width
+  prove every y in 0..stencil.height {
+    every x in 0..stencil.width {
+      if 0 < stencil.rows[y][x].letter < 255 { is_beside_more_ink(stencil, x, y) }
+    }
+  } by {
+    lettering.faint_is_beside_more(part.block, part.size, x - left, y - top)
+    prove every row in max(y - top - 1, 0)..min(y - top + 2, part.block.height_at(part.size)) {
+      every column in max(x - left - 1, 0)..min(x - left + 2, part.block.width_at(part.size)) {
+        if part.block.letter_at(part.size, column, row) > stencil.rows[y][x].letter {
+          is_beside_more_ink(stencil, x, y)
+        }
+      }
+    } by {
+      prove 0 <= row + top < stencil.height
+      prove stencil.rows[row + top][column + left].letter > stencil.rows[y][x].letter
+    }
+  }
 }
