@@ -96,6 +96,47 @@ def check_promises(ink, tone, wanted):
     assert worst(opacity - 1) < wanted <= worst(opacity)
 
 
+# Returns the solid pixels' positions in the box, for the title and then for the details.
+def solid_pixels(options):
+    write_ppm("black.ppm", WIDTH, HEIGHT, bytes(3 * WIDTH * HEIGHT))
+    colors = "--color ff0000 --detail-color 00ff00 --contrast 1"
+    box = box_in(run("black.ppm", "mask.png", *options, *colors.split()))
+    mask = crop(read_png("mask.png"), box)
+    return [[i for i, pixel in enumerate(mask) if pixel[channel] == 255] for channel in (0, 1)]
+
+
+def check_details(inks, wanted, shading):
+    details = ["-d", "Sunday", "--size", "36", "--detail-size", "24"]
+    solids = solid_pixels(details)
+    photo, kept = random.Random(3).randbytes(3 * WIDTH * HEIGHT), "50,130,300,140"
+    write_ppm("photo.ppm", WIDTH, HEIGHT, photo)
+    colors = f"--color {bytes(inks[0]).hex()} --detail-color {bytes(inks[1]).hex()}"
+    options = f"-k {kept} {colors} --contrast {wanted} --shading {shading}"
+    summary = run("photo.ppm", "banner.png", *details, *options.split())
+    banner, box = read_png("banner.png"), box_in(summary)
+    assert crop(banner, kept) == crop(photo, kept)
+
+    width = int(box.split(",")[2])
+    assert min(solids[1]) // width - max(solids[0]) // width > 36 // 2
+    before, after = crop(photo, box), crop(banner, box)
+
+    def reads(part, tone, opacity):
+        behind = (shaded(before[i], tone, opacity) for i in solids[part])
+        return all(contrast(inks[part], pixel) >= wanted for pixel in behind)
+
+    for part, line in enumerate(summary.splitlines()):
+        assert len(solids[part]) > 400 and all(after[i] == inks[part] for i in solids[part])
+        served = (0, 1) if shading == "panel" else (part,)
+        shades = ((tone, opacity) for opacity in range(256) for tone in (0, 255))
+        tone, opacity = next(shade for shade in shades if all(reads(p, *shade) for p in served))
+        assert line.endswith(f"{'pale' if tone else 'dark'} {shading} at opacity {opacity}/255")
+
+        # The pixel above a part's first solid one may have some ink, but the next has only shading.
+        above = min(solids[part]) - 2 * width
+        assert after[above] == shaded(before[above], tone, opacity)
+    assert part == 1
+
+
 # A phone's largest photos have about 48 million pixels.
 def check_large_photo():
     width, height, kept = 8000, 6000, "0,3000,8000,3000"
@@ -104,7 +145,7 @@ def check_large_photo():
     write_ppm("large.ppm", width, height, photo)
     run("large.ppm", "large.png", "-k", kept)
     assert len(png_lines("large.png")) == size + height
-    run("large.png", "large.ppm", "-k", kept)
+    run("large.png", "large.ppm", "-k", kept, "-d", "Sunday at 6 pm", "-d", "All are welcome")
     banner = open("large.ppm", "rb").read()[-size:]
     assert banner != photo and banner[size // 2 :] == photo[size // 2 :]
     os.remove("large.ppm")
@@ -114,4 +155,6 @@ def check_large_photo():
 check_promises(ink=(255, 255, 255), tone=0, wanted=4.5)
 check_promises(ink=(255, 233, 168), tone=0, wanted=7)
 check_promises(ink=(16, 32, 80), tone=255, wanted=3)
+check_details(inks=[(255, 255, 255), (16, 32, 80)], wanted=7, shading="outline")
+check_details(inks=[(255, 255, 255), (255, 200, 90)], wanted=4.5, shading="panel")
 check_large_photo()
