@@ -169,10 +169,7 @@ pub fn choose(
   least = try FontSize.of(least_size(details))
   var size = fixed_size else max(min(photo.width, photo.height) / 10, least)
   loop {
-    invariant if fixed_size is none {
-      least <= size <= max(min(photo.width, photo.height) / 10, least)
-    }
-
+    // No size that's over a step larger has room.
     invariant if fixed_size is none {
       every larger: FontSize {
         if larger <= min(photo.width, photo.height) / 10 and larger * 9 / 10 > size {

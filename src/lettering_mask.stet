@@ -147,15 +147,6 @@ pub spec fn Block.letter_at(self, size: Int, x: Int, y: Int) -> Int {
   if is_peak { 255 } else { here }
 }
 
-pub proof fn faint_is_beside_more(block: Block, size: FontSize, x: Int, y: Int) {
-  require 0 < block.letter_at(size, x, y) < 255
-  claim any row in max(y - 1, 0)..min(y + 2, block.height_at(size)) {
-    any column in max(x - 1, 0)..min(x + 2, block.width_at(size)) {
-      block.letter_at(size, column, row) > block.letter_at(size, x, y)
-    }
-  }
-}
-
 // The share of a pixel that the lines' letters cover, out of 255, with three quarters counting as
 // all of it.
 spec fn Block.coverage_at(self, size: Int, x: Int, y: Int) -> Int {

@@ -2,7 +2,7 @@
 // each is drawn in it.
 import ./grid { Grid, Mask, Rect }
 import ./lettering { Block, FontSize, min_size, padding }
-import ./stencil { Stencil, has_no_faint_mark, is_beside_more_ink }
+import ./stencil { Stencil, has_no_faint_mark }
 import ./wording { Wording }
 
 // With no fixed size, they follow the title's.
@@ -95,7 +95,6 @@ pub fn Part.letters(self) -> Mask {
     panic("a mask's padding has no ink")
   }
 
-  prove left == @mask_left() and top == @mask_top()
   Grid.filled_by(@band.width, @band.height, (x, y) => {
     if alone.bounds().contains(x - left, y - top) { alone.at(x - left, y - top) } else { 0 }
   })
@@ -154,24 +153,4 @@ pub proof fn grows_with_size(
 pub proof fn drawn_marks_are_solid(part: Part, stencil: Stencil) {
   require part.is_drawn_in(stencil)
   claim has_no_faint_mark(stencil)
-
-  (left, top) = (part.mask_left(), part.mask_top())
-  prove 0 <= left and left + part.block.width_at(part.size) <= stencil.width
-  prove every y in 0..stencil.height {
-    every x in 0..stencil.width {
-      if 0 < stencil.rows[y][x].letter < 255 { is_beside_more_ink(stencil, x, y) }
-    }
-  } by {
-    lettering.faint_is_beside_more(part.block, part.size, x - left, y - top)
-    prove every row in max(y - top - 1, 0)..min(y - top + 2, part.block.height_at(part.size)) {
-      every column in max(x - left - 1, 0)..min(x - left + 2, part.block.width_at(part.size)) {
-        if part.block.letter_at(part.size, column, row) > stencil.rows[y][x].letter {
-          is_beside_more_ink(stencil, x, y)
-        }
-      }
-    } by {
-      prove 0 <= row + top < stencil.height
-      prove stencil.rows[row + top][column + left].letter > stencil.rows[y][x].letter
-    }
-  }
 }

@@ -24,7 +24,7 @@ pub spec fn has_no_faint_mark(stencil: Stencil) -> Bool {
   }
 }
 
-pub spec fn is_beside_more_ink(stencil: Stencil, x: Int, y: Int) -> Bool {
+spec fn is_beside_more_ink(stencil: Stencil, x: Int, y: Int) -> Bool {
   any row in max(y - 1, 0)..min(y + 2, stencil.height) {
     any column in max(x - 1, 0)..min(x + 2, stencil.width) {
       stencil.rows[row][column].letter > stencil.rows[y][x].letter
