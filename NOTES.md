@@ -24,14 +24,15 @@
 - "Byte for byte" means each pixel's red, green and blue bytes, as decoded. So a banner is never
   written as a JPEG, which would change them.
 - A place is calm if its colors change little between nearby pixels. Brightness plays no part, so a
-  calm place that needs shading beats a busy one that doesn't. Of equal places, the most central wins.
+  calm place that needs shading beats a busy one that doesn't. Of equal places, the most central
+  wins.
 - The headline's box has a third of the font's size around the letters. The whole box keeps off
   protected areas, and stays a 40th of the photo's shorter side away from its edges.
 - Without `--size`, the font starts at a tenth of the shorter side, and shrinks by a tenth at a time
   until there's room. It's never under 12 pixels.
-- Each LINE, and each line break in one, starts a centered line. Lines also wrap at spaces, but not at
-  no-break spaces or inside words. The three widest even wrappings that have room are compared, and
-  the calmest for its area wins, or in a tie the one with fewest lines.
+- Each LINE, and each line break in one, starts a centered line. Lines also wrap at spaces, but not
+  at no-break spaces or inside words. The three widest even wrappings that have room are compared,
+  and the calmest for its area wins, or in a tie the one with fewest lines.
 - One opacity, in 255ths, is used for the whole outline or panel. Dark wins a tie with pale.
 - A letter pixel is solid if the letter covers at least three quarters of it, or covers some of it
   and no more of any pixel around it. So even a small _ or accent has solid pixels.
@@ -42,8 +43,8 @@
 - Where the JPEG standard leaves a choice, libjpeg's is followed: in filling in between chroma
   samples, and in telling RGB from luma and chroma.
 - A JPEG whose scans send the same bits twice is refused as damaged.
-- An incomplete JPEG is refused: one with no end marker, no Huffman tables (a frame from a webcam) or
-  components that share an id.
+- An incomplete JPEG is refused: one with no end marker, no Huffman tables (a frame from a webcam)
+  or components that share an id.
 - A protected area may hang over the right or bottom edge. One that covers no pixel is refused.
 - Photos with transparent pixels, more than 8 bits for each channel or CMYK colors are refused, as
   are lossless and arithmetic-coded JPEGs, and PPMs whose largest level isn't 255.
@@ -65,5 +66,6 @@ The LINEs are the title, and the headline is the title and its details together.
   room, so a date is never split just to reach a calmer place. With those details, the title's three
   widest wrappings that have room are compared by the whole box.
 - With outlines, each part gets the outline of its own size, and its own lightest shade, or none.
-- A panel is one panel over the whole box, with corners as for the title's size, in the lightest shade
-  that serves both parts. If no shade does at the chosen place, it's refused, and no other is tried.
+- A panel is one panel over the whole box, with corners as for the title's size, in the lightest
+  shade that serves both parts. If no shade does at the chosen place, it's refused, and no other is
+  tried.
