@@ -20,6 +20,9 @@ pub fn least_title_size(detail_size: FontSize?) -> Int {
 
 // The same, for a title that may have none.
 pub fn least_size(details: read Details?) -> Int {
+  // The claims on size and on room rest on this, so a slip below mustn't change it.
+  claim result == if details is some(wanted) { least_title_size(wanted.fixed_size) } else { 12 }
+
   if details is some(wanted) { least_title_size(wanted.fixed_size) } else { min_size }
 }
 
