@@ -1,21 +1,27 @@
 # Notes
 
 ## Open questions
-- **Should a panel's refusal suggest an outline that would fail too?** With details and a panel, it
-  always says that no panel gives both colors the contrast, and suggests an outline. If one of the
-  colors can't reach that contrast with any shading, the user only learns so on trying the outline.
+- **What should a border do where a protected area reaches it?** The ticket asks for a solid border,
+  but rule 3 says that a protected area never changes, and the ticket doesn't lift it. So the border
+  has a gap there, and nothing is printed about it. For a whole border, keep `--keep` at least the
+  border's width from the edges.
+- **Does a panel that's right beside the border "touch" it?** Rule 8 is taken to mean that they
+  share no pixel. In a photo of 40 to 79 pixels on its shorter side, the border fills the whole
+  1-pixel margin, so a panel can lie next to it. In any larger photo there's a gap.
 
 ## Rules that always hold
 1. Every solid pixel of my title and its details has the contrast that I asked for with what lies
    behind it.
 2. No outline or panel could be lighter, and there's none if the words can be read without it.
 3. The areas that I protect come out identical to the original, byte for byte. Neither part changes
-   one, and nor does its shading.
+   one, and nor does its shading or the border.
 4. The headline goes on the calmest place that's free.
 5. All of my wording appears, in order, or I'm told why it can't and nothing is written.
 6. My photo is never overwritten.
 7. My title is always at least half as large again as its details, and stands clear above them, with
    every word of both in order.
+8. The border never touches my words or their shading.
+9. Adding a border changes nothing inside it.
 
 ## Other rules
 - A panel is painted only on request (`--shading panel`), and then too only if shading is needed.
@@ -68,4 +74,12 @@ The LINEs are the title, and the headline is the title and its details together.
 - With outlines, each part gets the outline of its own size, and its own lightest shade, or none.
 - A panel is one panel over the whole box, with corners as for the title's size, in the lightest
   shade that serves both parts. If no shade does at the chosen place, it's refused, and no other is
-  tried.
+  tried. The refusal only suggests an outline if each color could have the contrast alone. Otherwise
+  it's "no shading gives that contrast", as with outlines.
+
+### With a border
+- The border is painted over the photo's outermost pixels, in one solid color with square corners,
+  except on protected pixels.
+- Its width is half the headline's margin, rounded up. Under 40 pixels on the shorter side that's 0,
+  so nothing is painted, but its line is still printed.
+- The headline's size, line breaks, place and shading are chosen from the photo without the border.
