@@ -116,7 +116,9 @@ pub fn make(edit photo: Picture, request: Request) -> Design fails Refusal {
   }
 
   claim if fails :contrast_out_of_reach { request.has_hopeless_color() }
-  claim if fails :no_panel_for_both { request.backing is :panel and request.details is not none }
+  claim if fails :no_panel_for_both {
+    request.backing is :panel and request.details is not none and not request.has_hopeless_color()
+  }
 
   // Such an area is a slip, and whatever it was meant for would be left unprotected.
   if request.protected.first_where(area => not area.overlaps(photo.bounds())) is some(area) {
@@ -146,8 +148,12 @@ fn Request.design(self, chosen: Layout, photo: Picture) -> Design fails Refusal 
   claim not fails :area_outside(_, _) and not fails :no_room
   claim if fails :contrast_out_of_reach { @has_hopeless_color() }
 
-  // A panel is only refused if no shade would serve both parts in this place.
-  claim if fails :no_panel_for_both { @backing is :panel and @details is not none }
+  // A panel is only refused if no shade would serve both parts in this place, though each color
+  // could have the contrast alone.
+  claim if fails :no_panel_for_both {
+    @backing is :panel and @details is not none and not @has_hopeless_color()
+  }
+
   claim if fails :no_panel_for_both
       and chosen.details is some(under)
       and stacking.title_part(chosen.block, chosen.size, chosen.box) returns upper
@@ -172,7 +178,11 @@ fn Request.design(self, chosen: Layout, photo: Picture) -> Design fails Refusal 
       details: shaded_alone(lower, details, photo),
     }
     :panel => {
-      shade = painting.lightest_shade([title, details], photo) else fail :no_panel_for_both
+      shade = painting.lightest_shade([title, details], photo) else {
+        is_each_in_reach = @contrast.is_in_reach(title.ink) and @contrast.is_in_reach(details.ink)
+        fail if is_each_in_reach { :no_panel_for_both } else { :contrast_out_of_reach }
+      }
+
       Design {
         layout: chosen,
         title: Shaded { part: upper, headline: title, shade },

@@ -230,12 +230,32 @@ test "a panel is one panel over the whole box, with corners for the title's size
 test "a refusal for the details' sake leaves the photo as it was" {
   var photo = noise(140, 70, 0)
   seven = Request { ..notice("Sunday"), contrast: Contrast { hundredths: 700 } }
-  expect make(edit photo, Request { ..seven, detail_ink: gray(128) }) fails :contrast_out_of_reach
+  either = Request { ..seven, backing: each(Backing.all) }
+  expect make(edit photo, Request { ..either, detail_ink: gray(128) }) fails :contrast_out_of_reach
   expect make(edit photo, Request {
     ..seven,
-    detail_ink: each(black, gray(128)),
+    detail_ink: black,
     backing: :panel,
   }) fails :no_panel_for_both
 
   expect photo == noise(140, 70, 0)
+}
+
+// Returns why there's no banner, or none if there is one.
+fn refusal_of(request: Request) -> Refusal? {
+  var photo = noise(140, 70, 0)
+  _ = make(edit photo, request) catch e { return e }
+  none
+}
+
+test "a panel's refusal suggests an outline just if an outline would work" (
+  inks: [Rgb; 2],
+  contrast: Contrast,
+) {
+  outlined = Request { ..notice("Sunday"), ink: inks[0], detail_ink: inks[1], contrast }
+  paneled = Request { ..outlined, backing: :panel }
+  match refusal_of(paneled) {
+    none | some(:no_panel_for_both) => expect refusal_of(outlined) is none
+    some(other) => expect other is :contrast_out_of_reach and refusal_of(outlined) == other
+  }
 }

@@ -103,6 +103,13 @@ pub fn Contrast.is_met(self, ink: Rgb, behind: Rgb) -> Bool {
   100 * max(a, b) >= @hundredths * min(a, b)
 }
 
+// Whether any color at all has this contrast with the ink.
+pub fn Contrast.is_in_reach(self, ink: Rgb) -> Bool {
+  claim result == any behind: Rgb { @is_met(ink, behind) }
+
+  @is_met(ink, black) or @is_met(ink, white)
+}
+
 pub proof fn extremes_contrast_most(contrast: Contrast, ink: Rgb) {
   claim every behind: Rgb {
     if contrast.is_met(ink, behind) { contrast.is_met(ink, black) or contrast.is_met(ink, white) }

@@ -249,6 +249,14 @@ test "a notice that's refused says why, and writes nothing" with scenarios {
     ("Tea -d Sunday --detail-size 2147483647", "{banner.Refusal.no_room}"),
     ("Tea -d Sunday --detail-color 808080 --contrast 7", "{banner.Refusal.contrast_out_of_reach}"),
     (
+      "Fête -d 'Sat 3 May' --detail-color 777777 --contrast 7 --shading panel",
+      "{banner.Refusal.contrast_out_of_reach}",
+    ),
+    (
+      "Fête -d 'Sat 3 May' --color 777777 --detail-color white --contrast 7 --shading panel",
+      "{banner.Refusal.contrast_out_of_reach}",
+    ),
+    (
       "Fête -d 'Sat 3 May' --detail-color black --contrast 7 --shading panel",
       "no panel gives both colors that contrast: try --shading outline",
     ),
