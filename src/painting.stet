@@ -1,4 +1,5 @@
-// Chooses the lightest shading for a placed headline, and paints it. No other code changes a photo.
+// Chooses the lightest shading for a placed headline, and paints it and any border. No other code
+// changes a photo.
 import ./color { Contrast, Rgb, black, mix, white }
 import ./grid { Length, Picture, Rect }
 import ./stencil { Cover, Stencil }
@@ -198,4 +199,60 @@ fn painted(pixel: Rgb, cover: Cover, shade: Shade, ink: Rgb) -> Rgb {
 
   behind = mix(pixel, shade.over(pixel), cover.backing)
   mix(behind, ink, cover.letter)
+}
+
+// A band of one color over a photo's outermost pixels.
+pub data Border { color: Rgb, width: Length }
+
+pub spec fn Border.covers(self, x: Int, y: Int, photo: Picture) -> Bool {
+  min(min(x, photo.width - 1 - x), min(y, photo.height - 1 - y)) < @width
+}
+
+// The border has a gap wherever a protected area reaches it.
+pub fn Border.paint(self, edit photo: Picture, protected: [Rect]) {
+  require @width <= photo.width, @width <= photo.height
+  claim is_filled(photo, old photo, @color, protected, (x, y) => @covers(x, y, old photo))
+
+  top = Rect { ..photo.bounds(), height: @width }
+  left = Rect { ..photo.bounds(), width: @width }
+  fill(edit photo, top, @color, protected)
+  fill(edit photo, left, @color, protected)
+  fill(edit photo, Rect { ..top, y: photo.height - @width }, @color, protected)
+  fill(edit photo, Rect { ..left, x: photo.width - @width }, @color, protected)
+}
+
+fn fill(edit photo: Picture, strip: Rect, paint: Rgb, protected: [Rect]) {
+  require strip.right() <= photo.width, strip.bottom() <= photo.height
+  claim is_filled(photo, old photo, paint, protected, (x, y) => strip.contains(x, y))
+
+  in_the_way = protected.filter(area => area.overlaps(strip))
+  for y in strip.y..strip.bottom() {
+    for x in strip.x..strip.right() {
+      invariant is_filled(photo, old photo, paint, protected, (column, row) => {
+        strip.contains(column, row) and (row < y or (row == y and column < x))
+      })
+
+      if not in_the_way.any(area => area.contains(x, y)) { photo.set(x, y, paint) }
+    }
+  }
+}
+
+// Whether `banner` is `photo` with the paint on a shape's unprotected pixels, and no other change.
+spec fn is_filled(
+  banner: Picture,
+  photo: Picture,
+  paint: Rgb,
+  protected: [Rect],
+  is_in_shape: fn(Int, Int) -> Bool,
+) -> Bool {
+  banner.width == photo.width and banner.height == photo.height and every y in 0..photo.height {
+    every x in 0..photo.width {
+      banner.rows[y][x]
+        == if is_in_shape(x, y) and not protected.any(area => area.contains(x, y)) {
+          paint
+        } else {
+          photo.rows[y][x]
+        }
+    }
+  }
 }

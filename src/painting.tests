@@ -87,3 +87,22 @@ test "the shade goes on first, and the letters over it" {
   expect photo.rows[0] == List.filled(7, gray(200))
   expect photo.rows[1].map(pixel => pixel.green) == [200, 255, 188, 120, 160, 200, 200]
 }
+
+// Paints a white border on a black photo of 7 by 6, and returns its rows with a # for white.
+fn bordered(width: Length, protected: [Rect] = []) -> List<Text> {
+  var photo = Grid.filled_by(7, 6, (_, _) => black)
+  Border { color: white, width }.paint(edit photo, protected)
+  photo.rows.map(row => row.map(pixel => if pixel == white { "#" } else { "." }).join(""))
+}
+
+expect bordered(0) == List.filled(6, ".......")
+expect bordered(1) == ["#######", "#.....#", "#.....#", "#.....#", "#.....#", "#######"]
+expect bordered(2) == ["#######", "#######", "##...##", "##...##", "#######", "#######"]
+
+test "a border leaves out just the pixels that are protected" {
+  inside = Rect { x: 3, y: 2, width: 1, height: 1 }
+  partway = Rect { x: 1, y: 1, width: 2, height: 2 }
+  overhanging = Rect { x: 5, y: 4, width: 99, height: 99 }
+  expect bordered(2, [inside, partway, overhanging])
+    == ["#######", "#..####", "#....##", "##...##", "#####..", "#####.."]
+}
