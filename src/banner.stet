@@ -3,7 +3,7 @@ import ./color { Contrast, Rgb }
 import ./grid { Length, Picture, Rect }
 import ./layout { Layout, Wrappings }
 import ./lettering { FontSize }
-import ./painting { Headline, Shade }
+import ./painting { Border, Headline, Shade }
 import ./placement { Room, busyness, busyness_in }
 import ./stacking { Details, Part, box_height, box_width, least_size }
 import ./stencil { Backing, has_no_faint_mark }
@@ -19,10 +19,11 @@ pub data Request {
   size: FontSize?,
   details: Details? = none,
   detail_ink: Rgb? = none,  // If it's none, the details have the title's.
+  border: Rgb? = none,
 }
 
 // What was painted.
-pub data Design { layout: Layout, title: Shaded, details: Shaded? }
+pub data Design { layout: Layout, title: Shaded, details: Shaded?, border: Border? = none }
 pub data Shaded { part: Part, headline: Headline, shade: Shade }
 
 pub type Refusal =
@@ -61,7 +62,7 @@ pub fn make(edit photo: Picture, request: Request) -> Design fails Refusal {
 
   // The shades that are painted give every solid letter pixel its contrast, and no lighter ones
   // would.
-  claim if succeeds { result.is_painted(photo, old photo) }
+  claim if succeeds { result.is_painted(photo, old photo, request.protected) }
   claim if succeeds { result.reads(old photo) }
   claim if succeeds { result.is_lightest(old photo, request.backing) }
 
@@ -74,6 +75,18 @@ pub fn make(edit photo: Picture, request: Request) -> Design fails Refusal {
     2 * result.title.part.size >= 3 * details.part.size
       and result.title.headline.box().bottom() <= details.headline.y
       and details.part.ink_top - result.title.part.ink_bottom() >= 9
+  }
+
+  // There's a border just if one was asked for, and it's half the margin wide, rounded up.
+  claim if succeeds { result.border?.color == request.border }
+  claim if succeeds and result.border is some(border) {
+    0 <= 2 * border.width - min(photo.width, photo.height) / 40 <= 1
+  }
+
+  // The border never touches the words or their shading.
+  claim if succeeds and result.border is some(border) {
+    result.title.is_clear_of(border, photo)
+      and if result.details is some(details) { details.is_clear_of(border, photo) }
   }
 
   // The headline is in a free place, and no other is calmer.
@@ -131,7 +144,12 @@ pub fn make(edit photo: Picture, request: Request) -> Design fails Refusal {
   design = request.design(chosen, photo)
   design.title.headline.paint(edit photo, design.title.shade)
   if design.details is some(details) { details.headline.paint(edit photo, details.shade) }
-  design
+
+  // The border comes last, so that it plays no part in choosing the place or the shade.
+  border_color = request.border else return design
+  border = Border { color: border_color, width: margin(photo.width, photo.height).ceil_div(2) }
+  border.paint(edit photo, request.protected)
+  Design { ..design, border }
 }
 
 // Draws each part of the layout, and chooses its shade.
@@ -141,7 +159,10 @@ fn Request.design(self, chosen: Layout, photo: Picture) -> Design fails Refusal 
   proved require (chosen.details is none) == (@details is none)
   proved require if chosen.details is some(under) { under.size_under(chosen.size) <= chosen.size }
   claim if succeeds {
-    result.layout == chosen and result.is_stacked() and result.is_drawn_for(self)
+    result.layout == chosen
+      and result.is_stacked()
+      and result.is_drawn_for(self)
+      and result.border is none
   }
 
   claim if succeeds { result.reads(photo) and result.is_lightest(photo, @backing) }
@@ -228,11 +249,13 @@ fn shaded_alone(take part: Part, take headline: Headline, photo: Picture) -> Sha
 }
 
 // The calmest place is often a corner, where a headline would look cramped without a margin.
+fn margin(width: Length, height: Length) -> Length { min(width, height) / 40 }
+
 fn Request.room(self, width: Length, height: Length) -> Room {
   claim every box: Rect { result.is_free(box) == @allows(box, width, height) }
 
-  margin = min(width, height) / 40
-  frame = Rect { x: margin, y: margin, width: width - 2 * margin, height: height - 2 * margin }
+  inset = margin(width, height)
+  frame = Rect { x: inset, y: inset, width: width - 2 * inset, height: height - 2 * inset }
   Room { frame, protected: @protected }
 }
 
@@ -252,10 +275,19 @@ spec fn is_hopeless(ink: Rgb, contrast: Contrast) -> Bool {
   every behind: Rgb { not contrast.is_met(ink, behind) }
 }
 
-// Whether `banner` is `photo` with each part and its shade on it, and no other change.
-spec fn Design.is_painted(self, banner: Picture, photo: Picture) -> Bool {
+// Whether `banner` is `photo` with each part, its shade and any border on it, and no other change.
+spec fn Design.is_painted(self, banner: Picture, photo: Picture, protected: [Rect]) -> Bool {
   banner.width == photo.width and banner.height == photo.height and every y in 0..photo.height {
-    every x in 0..photo.width { banner.rows[y][x] == @shown_at(x, y, photo.rows[y][x]) }
+    every x in 0..photo.width {
+      banner.rows[y][x]
+        == if @border is some(border)
+            and border.covers(x, y, photo)
+            and not protected.any(area => area.contains(x, y)) {
+              border.color
+            } else {
+              @shown_at(x, y, photo.rows[y][x])
+            }
+    }
   }
 }
 
@@ -264,6 +296,15 @@ spec fn Design.shown_at(self, x: Int, y: Int, pixel: Rgb) -> Rgb {
     details.headline.shown_at(x, y, pixel, details.shade)
   } else {
     @title.headline.shown_at(x, y, pixel, @title.shade)
+  }
+}
+
+// A part's letters and shading are all in its headline's box.
+spec fn Shaded.is_clear_of(self, border: Border, photo: Picture) -> Bool {
+  every y in 0..photo.height {
+    every x in 0..photo.width {
+      not (@headline.box().contains(x, y) and border.covers(x, y, photo))
+    }
   }
 }
 

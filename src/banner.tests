@@ -259,3 +259,44 @@ test "a panel's refusal suggests an outline just if an outline would work" (
     some(other) => expect other is :contrast_out_of_reach and refusal_of(outlined) == other
   }
 }
+
+// These sides have margins of 0 to 4.
+type Shorter = Int where 30 <= it <= 170
+
+test "a border changes only the unprotected pixels at the edges, and none of the headline's" (
+  seed: u8,
+  height: Shorter,
+  corner: [Near; 2],
+  backing: Backing,
+  paint: Rgb,
+) {
+  original = noise(170, height, seed)
+  kept = Rect { x: corner[0] - 1, y: corner[1] - 1, width: 9, height: 9 }
+  request = Request { ..tea(), protected: [kept], backing }
+  var plain = copy original, bordered = copy original
+  without = make(edit plain, request)
+  design = make(edit bordered, Request { ..request, border: paint })
+
+  width = [0, 1, 1, 2, 2][height / 40]
+  expect design == Design { ..without, border: Border { color: paint, width } }
+  for y, row in bordered.rows {
+    for x, pixel in row {
+      is_at_edge = x < width or y < width or x >= 170 - width or y >= height - width
+      expect not (is_at_edge and design.layout.box.contains(x, y))
+      expect pixel == if is_at_edge and not kept.contains(x, y) { paint } else { plain.at(x, y) }
+    }
+  }
+}
+
+test "a border fills a margin of one pixel, and covers none of a panel that fills the rest" {
+  (width, height) = lettering.Block(["I"]).extent(60)
+  request = Request { ..tea(), wording: Wording("I"), backing: :panel, size: 60, border: black }
+  var photo = Grid.filled_by(width + 2, height + 2, (_, _) => white)
+  expect make(edit photo, request).layout.box == Rect { x: 1, y: 1, width, height }
+
+  across = photo.rows[height / 2]
+  down = photo.rows.map(row => row[width / 2])
+  for line in [across, down] {
+    expect line[..2] == [black, gray(0x76)] and line[line.size - 2..] == [gray(0x76), black]
+  }
+}

@@ -28,6 +28,7 @@ data Options {
   details: List<Text>,                                // a smaller line to go under the LINEs
   detail_size: FontSize?,                             // the details' size, or else half of --size
   detail_color: Rgb?,                                 // the details' color, or else --color
+  border: Rgb?,                                       // the color of a border along the edges
 }
   where details.size > 0 or detail_size is none, "--detail-size needs a --detail",
     details.size > 0 or detail_color is none, "--detail-color needs a --detail",
@@ -47,7 +48,8 @@ Options is cli.Cli {
   size as "--size PIXELS",
   details as "-d --detail LINE",
   detail_size as "--detail-size PIXELS",
-  detail_color as "--detail-color COLOR"
+  detail_color as "--detail-color COLOR",
+  border as "--border COLOR"
 }
 
 fn main() -> u8 {
@@ -64,6 +66,8 @@ fn main() -> u8 {
   if design.details is some(details) {
     Console.print("details at size {details.part.size}, {shading(details.shade, options.shading)}")
   }
+
+  if design.border is some(border) { Console.print("border at width {border.width}") }
 
   0
 }
@@ -92,6 +96,7 @@ fn write_banner(options: Options, format: Lossless) -> Design {
         size: options.size,
         details: request.details,
         detail_ink: options.detail_color,
+        border: options.border,
       }
   }
 
@@ -116,6 +121,7 @@ fn write_banner(options: Options, format: Lossless) -> Design {
       Details { wording: Wording(options.details.join("\n")), fixed_size: options.detail_size }
     },
     detail_ink: options.detail_color,
+    border: options.border,
   }
 
   (source, target) = (options.photo.path(), options.out.path())

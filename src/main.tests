@@ -2,12 +2,12 @@
 import server/scenarios { CommandResult, check_all_or_nothing, read_file_bytes, run_command }
 import ./color { gray }
 import ./formats/ppm
-import ./grid { Grid, Picture }
+import ./grid { Grid, Length, Picture }
 
 fn flat(level: u8) -> Picture { Grid.filled_by(80, 60, (_, _) => gray(level)) }
 
-fn wall() -> Picture {
-  Grid.filled_by(200, 110, (_, y) => gray(if y < 50 { 126 } else { 40 }))
+fn wall(width: Length = 200, height: Length = 110) -> Picture {
+  Grid.filled_by(width, height, (_, y) => gray(if y < 50 { 126 } else { 40 }))
 }
 
 fn with_photos(scene: fn()) {
@@ -290,5 +290,71 @@ test "a notice can be just as small as the rules allow, and only just fit" with 
   options = each("--size 18", "--size 26 --detail-size 17", "-k 0,49,200,61")
   with_photos(() => {
     expect run_command("wall.ppm Tea -d Sunday {options} -o out.png").exit_code == 0
+  })
+}
+
+// Returns the picture with this many of its outermost rows and columns in one color.
+fn framed(picture: Picture, width: Length, paint: Rgb) -> Picture {
+  inside = Rect {
+    x: width,
+    y: width,
+    width: picture.width - 2 * width,
+    height: picture.height - 2 * width,
+  }
+
+  Grid.filled_by(picture.width, picture.height, (x, y) => {
+    if inside.contains(x, y) { picture.at(x, y) } else { paint }
+  })
+}
+
+test "a border is painted over the outermost pixels, and the rest is as without it" with scenarios {
+  panel = "dark panel at opacity 16/255"
+  (photo, arguments, name, width, printed): (Picture, Text, Text, Length, Text) = each(
+    (wall(160, 120), "Fête", "ffe9a8", 2, "size 12 in 61,51,37,18, no shading\n"),
+    (
+      wall(160, 120),
+      "{fete} --shading panel",
+      "black",
+      2,
+      "size 31 in 28,13,103,94, {panel}\ndetails at size 15, {panel}\n",
+    ),
+    (wall(119, 130), "'Tea at 4'", "white", 1, "size 12 in 28,56,63,17, no shading\n"),
+    (wall(100, 39), "Tea", "white", 0, "size 12 in 34,11,32,17, dark outline at opacity 16/255\n"),
+  )
+  paint = Rgb.read(name) else panic("it's a color")
+  with_photos(() => {
+    scenarios.write_file("photo.ppm", ppm.encode(photo))
+    expect run_command("photo.ppm {arguments} -o plain.png") == CommandResult { stdout: printed }
+    expect run_command("photo.ppm {arguments} --border {name} -o out.png")
+      == CommandResult { stdout: "{printed}border at width {width}\n" }
+    expect saved("out.png") == framed(saved("plain.png"), width, paint)
+  })
+}
+
+test "a border has a gap where a protected area reaches the edge" with scenarios {
+  with_photos(() => {
+    expect run_command("night.ppm Tea -k 0,0,10,99 --border white -o out.ppm")
+      == CommandResult { stdout: "size 12 in 24,21,32,17, no shading\nborder at width 1\n" }
+    banner = saved("out.ppm")
+    expect banner.rows.all(row => row[..10] == List.filled(10, gray(20)) and row[79] == color.white)
+    expect banner.rows[each(0, 59)][10..] == List.filled(70, color.white)
+  })
+}
+
+test "a run with a border that's refused says why, and writes nothing" with scenarios {
+  (arguments, exit_code, reason): (Text, u8, Text) = each(
+    ("--border gold", 2, "--border"),
+    ("--border ''", 2, "--border"),
+    (
+      "-d 'Sat 3 May' --color 777777 --detail-color white --contrast 7 --shading panel --border black",
+      1,
+      "{banner.Refusal.contrast_out_of_reach}",
+    ),
+  )
+  with_photos(() => {
+    scenarios.write_file("photo.ppm", ppm.encode(wall(160, 120)))
+    ran = run_command("photo.ppm Fête {arguments} -o out.png")
+    expect ran.exit_code == exit_code and ran.stdout == "" and ran.stderr.contains(reason)
+    expect read_file_bytes("out.png") is none
   })
 }
