@@ -144,12 +144,32 @@ pub fn make(edit photo: Picture, request: Request) -> Design fails Refusal {
   design = request.design(chosen, photo)
   design.title.headline.paint(edit photo, design.title.shade)
   if design.details is some(details) { details.headline.paint(edit photo, details.shade) }
+  prove design.is_painted(photo, old photo, request.protected)
 
   // The border comes last, so that it plays no part in choosing the place or the shade.
   border_color = request.border else return design
   border = Border { color: border_color, width: margin(photo.width, photo.height).ceil_div(2) }
   border.paint(edit photo, request.protected)
   Design { ..design, border }
+}
+
+// This is only here for its claim, which compares a banner with and without its border. It only
+// fails if the one without is refused.
+pub fn border_changes_nothing_inside(photo: Picture, request: Request) -> ProofOnly<Bool> {
+  proved require if request.size is some(size) { size >= least_size(request.details) }
+  claim if succeeds { result }
+
+  var plain = copy photo, bordered = copy photo
+  without = make(edit plain, Request { ..request, border: none })
+  design = make(edit bordered, request) catch _ { return proof_only(false) }
+  proof_only(
+    design == Design { ..without, border: design.border } and every y in 0..photo.height {
+      every x in 0..photo.width {
+        (design.border is some(border) and border.covers(x, y, photo))
+          or bordered.rows[y][x] == plain.rows[y][x]
+      }
+    }
+  )
 }
 
 // Draws each part of the layout, and chooses its shade.
