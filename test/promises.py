@@ -137,6 +137,26 @@ def check_details(inks, wanted, shading):
     assert part == 1
 
 
+def check_border():
+    photo, kept = random.Random(4).randbytes(3 * WIDTH * HEIGHT), "2,100,300,999"
+    write_ppm("photo.ppm", WIDTH, HEIGHT, photo)
+    options = ["-k", kept, "--shading", "panel"]
+    summary = run("photo.ppm", "plain.png", *options)
+    bordered = run("photo.ppm", "banner.png", *options, "--border", "ffe9a8")
+    assert bordered == summary + "border at width 4\n"
+
+    whole = f"0,0,{WIDTH},{HEIGHT}"
+    pictures = photo, read_png("plain.png"), read_png("banner.png")
+    for i, (original, plain, pixel) in enumerate(zip(*(crop(data, whole) for data in pictures))):
+        y, x = divmod(i, WIDTH)
+        if 2 <= x < 302 and y >= 100:
+            assert pixel == original
+        elif 4 <= x < WIDTH - 4 and 4 <= y < HEIGHT - 4:
+            assert pixel == plain
+        else:
+            assert pixel == (255, 233, 168) and plain == original
+
+
 # A phone's largest photos have about 48 million pixels.
 def check_large_photo():
     width, height, kept = 8000, 6000, "0,3000,8000,3000"
@@ -148,6 +168,11 @@ def check_large_photo():
     run("large.png", "large.ppm", "-k", kept, "-d", "Sunday at 6 pm", "-d", "All are welcome")
     banner = open("large.ppm", "rb").read()[-size:]
     assert banner != photo and banner[size // 2 :] == photo[size // 2 :]
+    summary = run("large.png", "large.ppm", "-k", kept, "--border", "black")
+    assert summary.endswith("\nborder at width 75\n")
+    banner = open("large.ppm", "rb").read()[-size:]
+    assert banner.startswith(bytes(3 * (75 * width + 75)))
+    assert banner[size // 2 :] == photo[size // 2 :]
     os.remove("large.ppm")
     os.remove("large.png")
 
@@ -157,4 +182,5 @@ check_promises(ink=(255, 233, 168), tone=0, wanted=7)
 check_promises(ink=(16, 32, 80), tone=255, wanted=3)
 check_details(inks=[(255, 255, 255), (16, 32, 80)], wanted=7, shading="outline")
 check_details(inks=[(255, 255, 255), (255, 200, 90)], wanted=4.5, shading="panel")
+check_border()
 check_large_photo()
