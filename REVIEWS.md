@@ -38,4 +38,4 @@ README.md or NOTES.md names each of these, and each was seen.
   Each dot and accent has a solid pixel of its own at sizes 12 to 21.
 - Wrong, repeated and extreme options, and lines that start with a dash. An output that's a folder,
   a link, a broken link, or the photo by another path or as standard input.
-- Time, on 12 megapixels: under 2 s with 250 words or 100 protected areas, and 17 s with 1,000 areas.
+- Time, on 12 megapixels: under 2 s with 250 words or 100 protected areas, and 17 s with 1,000.
