@@ -358,3 +358,29 @@ test "a run with a border that's refused says why, and writes nothing" with scen
     expect read_file_bytes("out.png") is none
   })
 }
+
+// Checks that a run exits with this code and a message that has these words, and writes nothing.
+fn expect_refusal(arguments: Str, exit_code: u8, words: Str) {
+  ran = run_command(arguments)
+  expect ran.exit_code == exit_code and ran.stdout == "" and ran.stderr.contains(words)
+  expect read_file_bytes("out.png") is none
+}
+
+test "a second value for --keep or --detail isn't taken for a LINE" with scenarios {
+  (arguments, advice) = each(
+    ("Fair -k 10,10,20,20 50,50,60,40", "each area needs its own --keep"),
+    ("Fair -d Sat -k 10,10,20,20 50,50,60,40", "each area needs its own --keep"),
+    ("Fête -d 'Sat 3 May' 'Parish hall'", "each detail needs its own --detail"),
+  )
+  with_photos(() => expect_refusal("-o out.png wall.ppm {arguments}", 2, advice))
+}
+
+test "after --, any LINE is part of the title" with scenarios {
+  with_photos(() => {
+    scenarios.write_file("photo.ppm", ppm.encode(wall(160, 120)))
+    expect run_command("-o out.png photo.ppm -d Sat -- 1,2,3,4 -dogs") == CommandResult {
+      stdout: "size 18 in 40,24,80,71, dark outline at opacity 16/255\n"
+        + "details at size 12, no shading\n",
+    }
+  })
+}
