@@ -1,4 +1,5 @@
 // These tests run the real main on a simulated machine.
+import shlex
 import server/scenarios { CommandResult, check_all_or_nothing, read_file_bytes, run_command }
 import ./color { gray }
 import ./formats/ppm
@@ -381,6 +382,79 @@ test "after --, any LINE is part of the title" with scenarios {
     expect run_command("-o out.png photo.ppm -d Sat -- 1,2,3,4 -dogs") == CommandResult {
       stdout: "size 18 in 40,24,80,71, dark outline at opacity 16/255\n"
         + "details at size 12, no shading\n",
+    }
+  })
+}
+
+table Phrase   | text: Str                    | is_area: Bool = false {
+  word         | "Tea"
+  negative     | "-1,2,3,4"
+  bullet       | "- 4"
+  three        | "1,2,3"
+  five         | "1,2,3,4,5"
+  gap          | "1,,3,4"
+  fraction     | "1,2,3,4.5"
+  spaced       | "1, 2, 3, 4"
+  area         | "1,2,30,04"                  | true
+  padded_area  | " 1,2,3,4\r"                 | true
+  too_far_area | "1,2,3,99999999999999999999" | true
+}
+
+table Setting | typed: Str {
+  keep        | "-k 0,0,9,9"
+  joined_keep | "-k0,0,9,9"
+  long_keep   | "--keep 0,0,9,9"
+  color       | "--color=ffe9a8"
+}
+
+table DetailName | typed: Str {
+  short          | "-d "
+  long           | "--detail "
+  joined         | "--detail="
+}
+
+type Piece = line(Phrase) | detail(DetailName, Phrase) | setting(Setting)
+type Pieces = List<Piece> where it.size <= 5
+type LastLines = List<Phrase> where it.size <= 2
+
+fn Piece.typed(self) -> Text {
+  match self {
+    :line(phrase) => shlex.quote(phrase.text)
+    :detail(name, phrase) => name.typed + shlex.quote(phrase.text)
+    :setting(setting) => setting.typed
+  }
+}
+
+// Returns the option that the owner's rules say a refusal should name, if there's one.
+fn option_to_repeat(pieces: [Piece]) -> Text? {
+  if pieces.any(piece => piece is :line(phrase) and phrase.is_area) { return "--keep" }
+  first = try pieces.find_where(piece => piece is :line(_))
+  last = try pieces.find_last_where(piece => piece is :line(_))
+  if pieces[first..last].any(piece => piece is :detail(_, _)) { "--detail" } else { none }
+}
+
+test "in any order, arguments are refused or mean what they would with the LINEs after --" (
+  pieces: Pieces,
+  photo_at: u8,
+  last_lines: LastLines,
+) with scenarios {
+  first_line = pieces.find_where(piece => piece is :line(_)) else pieces.size
+  var typed = pieces.map(piece => piece.typed())
+  typed.insert(photo_at % (first_line + 1), "photo.ppm")
+  ending = shlex.join(last_lines.map(phrase => phrase.text))
+  if last_lines.size > 0 { typed.push("-- {ending}") }
+  arguments = "-o out.png {typed.join(" ")}"
+
+  options = pieces.filter(piece => piece is not :line(_)).map(piece => piece.typed()).join(" ")
+  lines = pieces.filter(piece => piece is :line(_)).map(piece => piece.typed()).join(" ")
+  with_photos(() => {
+    scenarios.write_file("photo.ppm", ppm.encode(wall(height: 190)))
+    if option_to_repeat(pieces) is some(name) {
+      expect_refusal(arguments, 2, "needs its own {name}")
+    } else {
+      expect run_command(arguments)
+        == run_command("-o plain.png {options} -- photo.ppm {lines} {ending}")
+      expect read_file_bytes("out.png") == read_file_bytes("plain.png")
     }
   })
 }
