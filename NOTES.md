@@ -51,6 +51,8 @@
 - A JPEG whose scans send the same bits twice is refused as damaged.
 - An incomplete JPEG is refused: one with no end marker, no Huffman tables (a frame from a webcam)
   or components that share an id.
+- A LINE is trimmed before it's tested for being four whole numbers, which may be of any size. If
+  there's also a detail between two LINEs, the message is the one about `--keep`.
 - A protected area may hang over the right or bottom edge. One that covers no pixel is refused.
 - Photos with transparent pixels, more than 8 bits for each channel or CMYK colors are refused, as
   are lossless and arithmetic-coded JPEGs, and PPMs whose largest level isn't 255.

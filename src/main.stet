@@ -8,6 +8,7 @@ import ./formats/picture_file { Lossless }
 import ./grid { Rect }
 import ./lettering { FontSize }
 import ./painting { Shade }
+import ./slips
 import ./stacking { Details, least_title_size }
 import ./stencil { Backing }
 import ./wording { Wording }
@@ -54,6 +55,10 @@ Options is cli.Cli {
 
 fn main() -> u8 {
   options = cli.read<Options>("banner") catch e { return cli.report(e) }
+  if slips.find(Env.args().map(argument => argument[..])) is some(slip) {
+    return cli.report(cli.invalid("banner", slip.message))
+  }
+
   format = Lossless.for_name(options.out.text())
     else return cli.report(cli.invalid("banner", "--out must end in .png or .ppm"))
 
