@@ -458,3 +458,21 @@ test "in any order, arguments are refused or mean what they would with the LINEs
     }
   })
 }
+
+test "a LINE that starts with -d isn't taken for a detail" with scenarios {
+  arguments = each("Fair '-dogs welcome'", "'-dogs welcome'", "Fair -dogs --size 12", "Fair -d=x")
+  with_photos(() => expect_refusal("-o out.png wall.ppm {arguments}", 2, "put -- before it"))
+}
+
+test "a LINE that starts with -o isn't lost to a later --out" with scenarios {
+  with_photos(() => expect_refusal("wall.ppm Fair '-open day' -o out.png", 2, "put -- before it"))
+}
+
+test "a value can be joined to -k, -o or --detail" with scenarios {
+  with_photos(() => {
+    plain = run_command("wall.ppm Fair -d Sat -k 0,0,99,99 -o plain.png")
+    expect plain.exit_code == 0
+    expect run_command("wall.ppm Fair -oold.ppm --detail=Sat -k0,0,99,99 -oout.png") == plain
+    expect saved("out.png") == saved("plain.png")
+  })
+}
