@@ -476,3 +476,18 @@ test "a value can be joined to -k, -o or --detail" with scenarios {
     expect saved("out.png") == saved("plain.png")
   })
 }
+
+test "whatever follows its dash, a LINE is painted whole or is a wrong option" with scenarios {
+  line = shlex.quote("-{Char(u8(each(32..127)))}ne day")
+  arguments = each("-o out.png wall.ppm Fair {line}", "wall.ppm {line} Fair -o out.png")
+  lines = if arguments.starts_with("-o") { "Fair {line}" } else { "{line} Fair" }
+  with_photos(() => {
+    ran = run_command(arguments)
+    if ran.exit_code == 2 {
+      expect read_file_bytes("out.png") is none
+    } else {
+      expect ran == run_command("wall.ppm -o plain.png -- {lines}")
+      expect saved("out.png") == saved("plain.png")
+    }
+  })
+}
