@@ -8,6 +8,10 @@
 - **Does a panel that's right beside the border "touch" it?** Rule 8 is taken to mean that they
   share no pixel. In a photo of 40 to 79 pixels on its shorter side, the border fills the whole
   1-pixel margin, so a panel can lie next to it. In any larger photo there's a gap.
+- **Should a LINE such as "-open day" be refused?** A value that's joined to `-o` is to work as
+  before, but that LINE was read as one, and vanished if another `--out` came after it. Rule 5 wins,
+  so a value that's joined to `-o` has to end in .png or .ppm even if a later `--out` replaces it.
+  A LINE that starts with `-o` and has such an ending is still taken for a file's name.
 
 ## Rules that always hold
 1. Every solid pixel of my title and its details has the contrast that I asked for with what lies

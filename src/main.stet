@@ -8,7 +8,7 @@ import ./formats/picture_file { Lossless }
 import ./grid { Rect }
 import ./lettering { FontSize }
 import ./painting { Shade }
-import ./slips
+import ./slips { Slip }
 import ./stacking { Details, least_title_size }
 import ./stencil { Backing }
 import ./wording { Wording }
@@ -54,13 +54,19 @@ Options is cli.Cli {
 }
 
 fn main() -> u8 {
-  options = cli.read<Options>("banner") catch e { return cli.report(e) }
-  if slips.find(Env.args().map(argument => argument[..])) is some(slip) {
-    return cli.report(cli.invalid("banner", slip.message))
+  slip = slips.find(Env.args().map(argument => argument[..]))
+  options = cli.read<Options>("banner") catch e {
+    // A LINE that's taken for a detail can cause a misleading error, such as that there's no LINE.
+    return if slip is some(:joined_detail) {
+      wrong_option(Slip.joined_detail.message)
+    } else {
+      cli.report(e)
+    }
   }
 
-  format = Lossless.for_name(options.out.text())
-    else return cli.report(cli.invalid("banner", "--out must end in .png or .ppm"))
+  format =
+    Lossless.for_name(options.out.text()) else return wrong_option("--out must end in .png or .ppm")
+  if slip is some(found) { return wrong_option(found.message) }
 
   design = write_banner(options, format) catch e {
     return io.report(1, "banner: {system.unquoted_line("{e}")}")
@@ -76,6 +82,8 @@ fn main() -> u8 {
 
   0
 }
+
+fn wrong_option(message: LogLine) -> u8 { cli.report(cli.invalid("banner", message)) }
 
 type WouldOverwrite {}
 

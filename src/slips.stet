@@ -1,14 +1,24 @@
 // Finds mistakes in a command line that std/cli accepts, but that would garble the wording. They
-// depend on the arguments' order, which the parsed options don't keep.
+// depend on the arguments' order and spelling, which the parsed options don't keep.
 import unicode
+import ./formats/picture_file { Lossless }
 
 pub table Slip | message: LogLine {
-  bare_area    | "a LINE looks like an area, and each area needs its own --keep. If it's wording, put -- before it"
+  joined_detail
+    | "-d can't be joined to its value: write --detail=TEXT, or if that's a LINE, put -- before it"
+  joined_out
+    | "a value that's joined to -o must end in .png or .ppm. If that's a LINE, put -- before it"
+  bare_area
+    | "a LINE looks like an area, and each area needs its own --keep. If it's wording, put -- before it"
   split_title  | "a detail is between two LINEs, and each detail needs its own --detail"
 }
 
 pub fn find(arguments: [Str]) -> Slip? {
   typed = classify(arguments)
+  if joined_values(typed, "-d").size > 0 { return :joined_detail }
+
+  // Only the last --out is used, so nothing else would notice a LINE such as "-open day".
+  if joined_values(typed, "-o").any(name => Lossless.for_name(name) is none) { return :joined_out }
   if typed.any(argument => argument is :line(text) and is_area(text)) { return :bare_area }
   first = try typed.find_where(argument => argument is :line(_))
   last = try typed.find_last_where(argument => argument is :line(_))
@@ -48,7 +58,14 @@ fn has_value(option: Str) -> Bool {
   if option.starts_with("--") { option.has('=') } else { option.size > 2 }
 }
 
-fn is_detail(option: Str) -> Bool { option.starts_with("-d") or option.cut('=').0 == "--detail" }
+fn joined_values(typed: [Argument], name: Str) -> List<Str> {
+  typed.filter_map(argument => {
+    :option(text) = argument else return none
+    if has_value(text) { text.strip_prefix(name) } else { none }
+  })
+}
+
+fn is_detail(option: Str) -> Bool { option == "-d" or option.cut('=').0 == "--detail" }
 
 // This isn't Rect.read, which also takes spaces after the commas, and limits the numbers.
 fn is_area(line: Str) -> Bool {

@@ -11,3 +11,6 @@ test "only --detail itself splits a title" {
 
 expect find(["wall.ppm", "Tea", "-d", "Sat", "--", "Party", "1,2,3,4"]) is none
 expect find(["wall.ppm", "Tea", "-d", "Sat", "Party", "--", "Games"]) == :split_title
+
+// std/cli has better advice for a value that starts with a dash.
+expect find(["wall.ppm", "Tea", "-d", "-dogs"]) is none
