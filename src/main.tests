@@ -491,3 +491,11 @@ test "whatever follows its dash, a LINE is painted whole or is a wrong option" w
     }
   })
 }
+
+test "a PPM whose pixels are shifted by a CR LF is refused, and not given the wrong colors"
+    with scenarios {
+  with_photos(() => {
+    scenarios.write_file("crlf.ppm", "P6\r\n60 40\r\n255\r\n" + "x((".repeat(60 * 40))
+    expect_refusal("-o out.png crlf.ppm Tea", 1, "the photo is damaged")
+  })
+}
