@@ -53,6 +53,8 @@
 - Where the JPEG standard leaves a choice, libjpeg's is followed: in filling in between chroma
   samples, and in telling RGB from luma and chroma.
 - A JPEG whose scans send the same bits twice is refused as damaged.
+- A PPM whose 255 is followed by CR LF is refused as damaged if any bytes are left over after the
+  pixels. With none, the LF is the first pixel's red. In any other PPM, such bytes are ignored.
 - An incomplete JPEG is refused: one with no end marker, no Huffman tables (a frame from a webcam)
   or components that share an id.
 - A LINE is trimmed before it's tested for being four whole numbers, which may be of any size. If

@@ -19,6 +19,13 @@ pub fn decode(file: [u8]) -> Picture fails Unreadable {
 
   bytes = file[at + 1..]
   if bytes.size / 3 < width * height { fail :truncated }
+
+  // Only one blank ends the header, so if its lines end in CR LF, the LF shifts every color. But an
+  // LF can also be the first pixel's red, and then no byte is left over.
+  if file[at..].starts_with("\r\n") and bytes.size > 3 * width * height {
+    fail :damaged("header, which ends in CR LF")
+  }
+
   Grid.filled_by(width, height, (x, y) => rgb_at(bytes, 3 * (y * width + x)))
 }
 
