@@ -499,3 +499,13 @@ test "a PPM whose pixels are shifted by a CR LF is refused, and not given the wr
     expect_refusal("-o out.png crlf.ppm Tea", 1, "the photo is damaged")
   })
 }
+
+test "an editor's empty file is refused as blank" with scenarios {
+  empty = "'\u{feff}\r\n'"
+  (arguments, message) = each(
+    ("Fête -d {empty}", "the details are blank"),
+    (empty, "the title is blank"),
+    ("{empty} -d {empty}", "the title is blank"),
+  )
+  with_photos(() => expect_refusal("-o out.png wall.ppm {arguments}", 1, message))
+}
