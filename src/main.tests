@@ -509,3 +509,37 @@ test "an editor's empty file is refused as blank" with scenarios {
   )
   with_photos(() => expect_refusal("-o out.png wall.ppm {arguments}", 1, message))
 }
+
+table Pasted      | text: Str {
+  space           | " "
+  tab             | "\t"
+  line_feed       | "\n"
+  carriage_return | "\r"
+  next_line       | "\u{85}"
+  no_break_space  | "\u{a0}"
+  em_space        | "\u{2003}"
+  byte_order_mark | "\u{feff}"
+  letter          | "e"
+  thin_mark       | "_"
+  accent          | "\u{302}"
+  control         | "\u{1}"
+  emoji           | "☕"
+}
+
+type Paste = List<Pasted> where it.size <= 4
+
+fn quoted(paste: [Pasted]) -> Text { shlex.quote(paste.map(each => each.text).join("")) }
+
+test "any wording makes a banner or is refused with a reason" (title: Paste, details: Paste)
+    with scenarios {
+  arguments =
+    each(quoted(title), "Tea -d {quoted(details)}", "{quoted(title)} -d {quoted(details)}")
+  with_photos(() => {
+    ran = run_command("wall.ppm {arguments} -o out.png")
+    if read_file_bytes("out.png") is none {
+      expect ran.exit_code == 1 and ran.stderr.starts_with("banner: the")
+    } else {
+      expect ran.exit_code == 0
+    }
+  })
+}

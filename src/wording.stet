@@ -17,6 +17,8 @@ pub Unprintable is Shown {
 
 // Each paragraph starts on a new line. The font has every character.
 pub type Wording { paragraphs: List<List<Word>> }
+  claim any words in @paragraphs { words.size > 0 }
+
 type Word { text: Text, width: Int }
 
 const space_width = width_of(" ") catch _ { panic("the font has a space") }
