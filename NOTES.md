@@ -20,12 +20,13 @@
 3. The areas that I protect come out identical to the original, byte for byte. Neither part changes
    one, and nor does its shading or the border.
 4. The headline goes on the calmest place that's free.
-5. All of my wording appears, in order, or I'm told why it can't and nothing is written.
+5. All of my visible wording appears, in order, or I'm told why it can't and nothing is written.
 6. My photo is never overwritten.
 7. My title is always at least half as large again as its details, and stands clear above them, with
    every word of both in order.
 8. The border never touches my words or their shading.
 9. Adding a border changes nothing inside it.
+10. No wording makes the program crash.
 
 ## Other rules
 - A panel is painted only on request (`--shading panel`), and then too only if shading is needed.
@@ -66,6 +67,8 @@
 ### With details
 The LINEs are the title, and the headline is the title and its details together.
 - Details are trimmed, broken into lines and refused just as LINEs are.
+- Blank wording is refused with "the title is blank" or "the details are blank". If both parts have
+  a fault, the message is about the title's.
 - Without `--detail-size`, the details are half the title's size, rounded down, but at least 12.
 - The title's least size is one and a half times `--detail-size`, rounded up, or 18 without it. A
   smaller `--size` is a wrong option, as is `--detail-size` or `--detail-color` without a detail.

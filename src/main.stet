@@ -116,7 +116,7 @@ fn write_banner(options: Options, format: Lossless) -> Design {
   claim before banner.make(_, request) {
     match request.details {
       none => options.details.is_empty()
-      some(details) => Wording(options.details.join("\n")) returns wording
+      some(details) => Wording(options.details.join("\n"), :details) returns wording
         and details == Details { wording, fixed_size: options.detail_size }
     }
   }
@@ -131,7 +131,10 @@ fn write_banner(options: Options, format: Lossless) -> Design {
     details: if options.details.is_empty() {
       none
     } else {
-      Details { wording: Wording(options.details.join("\n")), fixed_size: options.detail_size }
+      Details {
+        wording: Wording(options.details.join("\n"), :details),
+        fixed_size: options.detail_size,
+      }
     },
     detail_ink: options.detail_color,
     border: options.border,

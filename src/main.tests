@@ -88,7 +88,7 @@ test "a refusal says why, and writes nothing" with scenarios {
   (arguments, message) = each(
     ("gone.ppm Tea", "\"gone.ppm\": no such file or folder"),
     ("notes.txt Tea", "the photo isn't a JPEG, PNG or binary PPM picture"),
-    ("snow.ppm ' '", "the wording is blank"),
+    ("snow.ppm ' '", "the title is blank"),
     ("snow.ppm Tea ☕", "the font has no '☕' (U+2615)"),
     ("snow.ppm Tea -k 0,60,9,9", "the protected area 0,60,9,9 covers none of the 80x60 photo"),
     ("snow.ppm Tea --size 50", "{banner.Refusal.no_room}"),
@@ -243,8 +243,8 @@ test "details are trimmed and broken into lines as LINEs are" with scenarios {
 
 test "a notice that's refused says why, and writes nothing" with scenarios {
   (arguments, message) = each(
-    ("Tea -d ' '", "the wording is blank"),
-    ("' ' -d Sunday", "the wording is blank"),
+    ("Tea -d ' '", "the details are blank"),
+    ("' ' -d Sunday", "the title is blank"),
     ("Tea -d ☕", "the font has no '☕' (U+2615)"),
     ("Tea -d Sunday -k 0,48,200,62", "{banner.Refusal.no_room}"),
     ("Tea -d Sunday --detail-size 2147483647", "{banner.Refusal.no_room}"),

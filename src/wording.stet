@@ -2,12 +2,14 @@
 import unicode
 import ./font
 
-pub type Unprintable = blank | not_in_font(Char)
+pub type Role = title | details
+pub type Unprintable = blank(Role) | not_in_font(Char)
 
 pub Unprintable is Shown {
   fn text(self) -> Text {
     match self {
-      :blank => "the wording is blank"
+      :blank(:title) => "the title is blank"
+      :blank(:details) => "the details are blank"
       :not_in_font(character) => {
         "the font has no '{character}' (U+{Int(character).hex(4).upper_ascii()})"
       }
@@ -23,7 +25,7 @@ type Word { text: Text, width: Int }
 
 const space_width = width_of(" ") catch _ { panic("the font has a space") }
 
-pub fn Wording.new(text: Str) -> Wording fails Unprintable {
+pub fn Wording.new(text: Str, role: Role = :title) -> Wording fails Unprintable {
   // The paragraphs are the text's lines, with each of their words.
   claim if succeeds and unicode.nfc(unicode.trim(text)) returns composed {
     result.paragraphs.size == composed.lines().size and every at, line in composed.lines() {
@@ -33,8 +35,9 @@ pub fn Wording.new(text: Str) -> Wording fails Unprintable {
 
   // Some keyboards send an accent as a character of its own, but the font has whole letters.
   composed = unicode.nfc(unicode.trim(text))
-  if composed.is_empty() { fail :blank }
-  Wording { paragraphs: composed.lines().map(words_of) }
+  paragraphs = composed.lines().map(words_of)
+  if paragraphs.all(words => words.is_empty()) { fail :blank(role) }
+  Wording { paragraphs }
 }
 
 fn words_of(line: Str) -> List<Word> {

@@ -15,7 +15,7 @@ expect Wording("a b c").wrappings(1) == [["a b c"]]
 expect Wording("a\nb").wrappings(1).is_empty()
 expect Wording("7\u{a0}pm").wrappings(9) == [["7\u{a0}pm"]]
 expect Wording("Fe\u{302}te").wrappings(9) == [["F\u{ea}te"]]
-expect Wording(each("", " \n", "\u{a0}")) fails :blank
+expect Wording(each("", " \n", "\u{a0}")) fails :blank(:title)
 expect Wording("Party 🎉") fails :not_in_font('🎉')
 
 expect Wording("a\nb c\nd").wrappings(9) == [["a", "b c", "d"], ["a", "b", "c", "d"]]
