@@ -543,3 +543,25 @@ test "any wording makes a banner or is refused with a reason" (title: Paste, det
     }
   })
 }
+
+test "pasted wording gives the same banner as wording that's typed" with scenarios {
+  pasted = "Ernte\u{ad}fest -d '7:00\u{202f}PM' -d \u{feff}Ha\u{200b}ll"
+  printed = CommandResult {
+    stdout: "size 18 in 27,50,105,59, no shading\ndetails at size 12, no shading\n",
+  }
+
+  with_photos(() => {
+    scenarios.write_file("photo.ppm", ppm.encode(wall(160, 120)))
+    expect run_command("-o out.png photo.ppm {pasted}") == printed
+    expect run_command("-o plain.png photo.ppm Erntefest -d '7:00\u{a0}PM' -d Hall") == printed
+    expect read_file_bytes("out.png") == read_file_bytes("plain.png")
+  })
+}
+
+test "a character that the font lacks is shown in its word" with scenarios {
+  arguments = each("'Sunday Eve\u{2060}nsong at 6'", "Tea -d Sunday -d 'Eve\u{2060}nsong at 6'")
+  with_photos(() => {
+    ran = run_command("wall.ppm {arguments} -o out.png")
+    expect ran.exit_code == 1 and ran.stderr.contains("(U+2060), in the word 'Eve\u{2060}nsong'")
+  })
+}
