@@ -565,3 +565,39 @@ test "a character that the font lacks is shown in its word" with scenarios {
     expect ran.exit_code == 1 and ran.stderr.contains("(U+2060), in the word 'Eve\u{2060}nsong'")
   })
 }
+
+table Unseen       | text: Str  | plain: Str = "" {
+  soft_hyphen      | "\u{ad}"
+  byte_order_mark  | "\u{feff}"
+  zero_width_space | "\u{200b}"
+  narrow_space     | "\u{202f}" | "\u{a0}"
+}
+
+// The long word has no room on the wall, unless it's wrongly wrapped.
+const notices: List<Text> = [
+  "",
+  " Fe\u{302}te\r\n\nat 7 ",
+  "Tea ☕",
+  "1,2,3,4",
+  "Erntedankfestgottesdienstbesucher",
+]
+
+type Insertions = List<(u8, Unseen)> where it.size <= 4
+
+test "unseen characters make no difference, wherever they are" (insertions: Insertions)
+    with scenarios {
+  var pasted = each(notices).char_list().map(character => "{character}")
+  var plain = copy pasted
+  for (place, unseen) in insertions {
+    at = place % (pasted.size + 1)
+    pasted.insert(at, unseen.text)
+    plain.insert(at, unseen.plain)
+  }
+
+  before = each("wall.ppm", "wall.ppm Tea -d")
+  with_photos(() => {
+    expect run_command("-o out.png {before} {shlex.quote(pasted.join(""))}")
+      == run_command("-o plain.png {before} {shlex.quote(plain.join(""))}")
+    expect read_file_bytes("out.png") == read_file_bytes("plain.png")
+  })
+}
