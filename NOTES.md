@@ -27,6 +27,8 @@
 8. The border never touches my words or their shading.
 9. Adding a border changes nothing inside it.
 10. No wording makes the program crash.
+11. Wording with unseen characters (U+00AD, U+FEFF, U+200B or U+202F) gives the same banner, byte
+    for byte, as the wording typed plainly.
 
 ## Other rules
 - A panel is painted only on request (`--shading panel`), and then too only if shading is needed.
@@ -48,7 +50,10 @@
 - A letter pixel is solid if the letter covers at least three quarters of it, or covers some of it
   and no more of any pixel around it. So even a small _ or accent has solid pixels.
 - The font has Latin-1, Latin Extended-A, Romanian's ș and ț, and common punctuation. Any other
-  character is refused, including Welsh ẁ, ẃ, ẅ and ỳ.
+  character is refused, including Welsh ẁ, ẃ, ẅ and ỳ, and the message shows the word that holds it.
+- Every soft hyphen (U+00AD), byte order mark (U+FEFF) and zero-width space (U+200B) is dropped,
+  before trimming or joining accents, and none is a place to wrap. A narrow no-break space (U+202F)
+  is an ordinary no-break space.
 - A photo is first turned upright by its Exif tag, so `--keep` is measured as a viewer shows it.
   In a JPEG, only the first Exif segment counts, and no metadata that comes after the pixels.
 - Where the JPEG standard leaves a choice, libjpeg's is followed: in filling in between chroma
@@ -58,8 +63,9 @@
   pixels. With none, the LF is the first pixel's red. In any other PPM, such bytes are ignored.
 - An incomplete JPEG is refused: one with no end marker, no Huffman tables (a frame from a webcam)
   or components that share an id.
-- A LINE is trimmed before it's tested for being four whole numbers, which may be of any size. If
-  there's also a detail between two LINEs, the message is the one about `--keep`.
+- A LINE loses its unseen characters and is trimmed before it's tested for being four whole numbers,
+  which may be of any size. If there's also a detail between two LINEs, the message is the one about
+  `--keep`.
 - A protected area may hang over the right or bottom edge. One that covers no pixel is refused.
 - Photos with transparent pixels, more than 8 bits for each channel or CMYK colors are refused, as
   are lossless and arithmetic-coded JPEGs, and PPMs whose largest level isn't 255.

@@ -89,7 +89,7 @@ test "a refusal says why, and writes nothing" with scenarios {
     ("gone.ppm Tea", "\"gone.ppm\": no such file or folder"),
     ("notes.txt Tea", "the photo isn't a JPEG, PNG or binary PPM picture"),
     ("snow.ppm ' '", "the title is blank"),
-    ("snow.ppm Tea ☕", "the font has no '☕' (U+2615)"),
+    ("snow.ppm Tea ☕", "the font has no '☕' (U+2615), in the word '☕'"),
     ("snow.ppm Tea -k 0,60,9,9", "the protected area 0,60,9,9 covers none of the 80x60 photo"),
     ("snow.ppm Tea --size 50", "{banner.Refusal.no_room}"),
     ("snow.ppm Tea --color 808080 --contrast 7", "{banner.Refusal.contrast_out_of_reach}"),
@@ -245,7 +245,7 @@ test "a notice that's refused says why, and writes nothing" with scenarios {
   (arguments, message) = each(
     ("Tea -d ' '", "the details are blank"),
     ("' ' -d Sunday", "the title is blank"),
-    ("Tea -d ☕", "the font has no '☕' (U+2615)"),
+    ("Tea -d ☕", "the font has no '☕' (U+2615), in the word '☕'"),
     ("Tea -d Sunday -k 0,48,200,62", "{banner.Refusal.no_room}"),
     ("Tea -d Sunday --detail-size 2147483647", "{banner.Refusal.no_room}"),
     ("Tea -d Sunday --detail-color 808080 --contrast 7", "{banner.Refusal.contrast_out_of_reach}"),

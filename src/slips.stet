@@ -2,6 +2,7 @@
 // depend on the arguments' order and spelling, which the parsed options don't keep.
 import unicode
 import ./formats/picture_file { Lossless }
+import ./wording
 
 pub table Slip | message: LogLine {
   joined_detail
@@ -69,7 +70,8 @@ fn is_detail(option: Str) -> Bool { option == "-d" or option.cut('=').0 == "--de
 
 // This isn't Rect.read, which also takes spaces after the commas, and limits the numbers.
 fn is_area(line: Str) -> Bool {
-  numbers = unicode.trim(line).split(',').list()
+  typed = wording.as_typed(line)
+  numbers = unicode.trim(typed).split(',').list()
   numbers.size == 4
     and numbers.all(number => number.size > 0 and number.bytes.all(c => c.is_digit()))
 }

@@ -3,15 +3,16 @@ import unicode
 import ./font
 
 pub type Role = title | details
-pub type Unprintable = blank(Role) | not_in_font(Char)
+pub type Unprintable = blank(Role) | not_in_font(character: Char, word: Text)
 
 pub Unprintable is Shown {
   fn text(self) -> Text {
     match self {
       :blank(:title) => "the title is blank"
       :blank(:details) => "the details are blank"
-      :not_in_font(character) => {
-        "the font has no '{character}' (U+{Int(character).hex(4).upper_ascii()})"
+      :not_in_font(character, word) => {
+        code = Int(character).hex(4).upper_ascii()
+        "the font has no '{character}' (U+{code}), in the word '{word}'"
       }
     }
   }
@@ -27,17 +28,27 @@ const space_width = width_of(" ") catch _ { panic("the font has a space") }
 
 pub fn Wording.new(text: Str, role: Role = :title) -> Wording fails Unprintable {
   // The paragraphs are the text's lines, with each of their words.
-  claim if succeeds and unicode.nfc(unicode.trim(text)) returns composed {
+  claim if succeeds and unicode.nfc(unicode.trim(as_typed(text))) returns composed {
     result.paragraphs.size == composed.lines().size and every at, line in composed.lines() {
       result.paragraphs[at].map(word => word.text) == line.word_list()
     }
   }
 
   // Some keyboards send an accent as a character of its own, but the font has whole letters.
-  composed = unicode.nfc(unicode.trim(text))
+  composed = unicode.nfc(unicode.trim(as_typed(text)))
   paragraphs = composed.lines().map(words_of)
   if paragraphs.all(words => words.is_empty()) { fail :blank(role) }
   Wording { paragraphs }
+}
+
+// Pasted text can hold soft hyphens, byte order marks and zero-width spaces, which are dropped, and
+// narrow no-break spaces, which become ordinary no-break spaces.
+pub fn as_typed(text: Str) -> Text {
+  text
+    .replace("\u{ad}", "")
+    .replace("\u{feff}", "")
+    .replace("\u{200b}", "")
+    .replace("\u{202f}", "\u{a0}")
 }
 
 fn words_of(line: Str) -> List<Word> {
@@ -56,7 +67,7 @@ fn words_of(line: Str) -> List<Word> {
 fn width_of(text: Str) -> Int {
   var width = 0
   for character in text.chars {
-    glyph = font.glyph(character) else fail Unprintable.not_in_font(character)
+    glyph = font.glyph(character) else fail Unprintable.not_in_font(character, text)
     width += glyph.advance
   }
 

@@ -16,7 +16,17 @@ expect Wording("a\nb").wrappings(1).is_empty()
 expect Wording("7\u{a0}pm").wrappings(9) == [["7\u{a0}pm"]]
 expect Wording("Fe\u{302}te").wrappings(9) == [["F\u{ea}te"]]
 expect Wording(each("", " \n", "\u{a0}")) fails :blank(:title)
-expect Wording("Party 🎉") fails :not_in_font('🎉')
+expect Wording("Party time🎉 at 7") fails :not_in_font('🎉', "time🎉")
+
+test "only the four unseen characters are changed" {
+  var changed = List<Int>()
+  for code in 0..=0xffff {
+    character = Char.of(u32(code)) else continue
+    if as_typed("{character}") != "{character}" { changed.push(code) }
+  }
+
+  expect changed == [0xad, 0x200b, 0x202f, 0xfeff]
+}
 
 expect Wording("a\nb c\nd").wrappings(9) == [["a", "b c", "d"], ["a", "b", "c", "d"]]
 
