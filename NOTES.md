@@ -1,13 +1,6 @@
 # Notes
 
 ## Open questions
-- **What should a border do where a protected area reaches it?** The ticket asks for a solid border,
-  but rule 3 says that a protected area never changes, and the ticket doesn't lift it. So the border
-  has a gap there, and nothing is printed about it. For a whole border, keep `--keep` at least the
-  border's width from the edges.
-- **Does a panel that's right beside the border "touch" it?** Rule 8 is taken to mean that they
-  share no pixel. In a photo of 40 to 79 pixels on its shorter side, the border fills the whole
-  1-pixel margin, so a panel can lie next to it. In any larger photo there's a gap.
 - **Should a LINE such as "-open day" be refused?** A value that's joined to `-o` is to work as
   before, but that LINE was read as one, and vanished if another `--out` came after it. Rule 5 wins,
   so a value that's joined to `-o` has to end in .png or .ppm even if a later `--out` replaces it.
@@ -24,7 +17,7 @@
 6. My photo is never overwritten.
 7. My title is always at least half as large again as its details, and stands clear above them, with
    every word of both in order.
-8. The border never touches my words or their shading.
+8. The border never touches my words or their shading. To touch is to share a pixel.
 9. Adding a border changes nothing inside it.
 10. No wording makes the program crash.
 11. Wording with unseen characters (U+00AD, U+FEFF, U+200B or U+202F) gives the same banner, byte
@@ -96,7 +89,8 @@ The LINEs are the title, and the headline is the title and its details together.
 
 ### With a border
 - The border is painted over the photo's outermost pixels, in one solid color with square corners,
-  except on protected pixels.
+  except on protected pixels. If any pixel is left out, its printed line ends with ", with a gap at
+  a protected area".
 - Its width is half the headline's margin, rounded up. Under 40 pixels on the shorter side that's 0,
   so nothing is painted, but its line is still printed.
 - The headline's size, line breaks, place and shading are chosen from the photo without the border.
