@@ -23,7 +23,14 @@ pub data Request {
 }
 
 // What was painted.
-pub data Design { layout: Layout, title: Shaded, details: Shaded?, border: Border? = none }
+pub data Design {
+  layout: Layout,
+  title: Shaded,
+  details: Shaded?,
+  border: Border? = none,
+  has_border_gap: Bool = false,
+}
+
 pub data Shaded { part: Part, headline: Headline, shade: Shade }
 
 pub type Refusal =
@@ -81,6 +88,15 @@ pub fn make(edit photo: Picture, request: Request) -> Design fails Refusal {
   claim if succeeds { result.border?.color == request.border }
   claim if succeeds and result.border is some(border) {
     0 <= 2 * border.width - min(photo.width, photo.height) / 40 <= 1
+  }
+
+  // A gap is reported just if a pixel of the border is protected.
+  claim if succeeds and result.border is some(border) {
+    result.has_border_gap == any y in 0..photo.height {
+      any x in 0..photo.width {
+        border.covers(x, y, photo) and request.protected.any(area => area.contains(x, y))
+      }
+    }
   }
 
   // The border never touches the words or their shading.
@@ -150,7 +166,7 @@ pub fn make(edit photo: Picture, request: Request) -> Design fails Refusal {
   border_color = request.border else return design
   border = Border { color: border_color, width: margin(photo.width, photo.height).ceil_div(2) }
   border.paint(edit photo, request.protected)
-  Design { ..design, border }
+  Design { ..design, border, has_border_gap: border.has_gap(photo, request.protected) }
 }
 
 // This is only here for its claim, which compares a banner with and without its border. It only
@@ -163,12 +179,13 @@ pub fn border_changes_nothing_inside(photo: Picture, request: Request) -> ProofO
   without = make(edit plain, Request { ..request, border: none })
   design = make(edit bordered, request) catch _ { return proof_only(false) }
   proof_only(
-    design == Design { ..without, border: design.border } and every y in 0..photo.height {
-      every x in 0..photo.width {
-        (design.border is some(border) and border.covers(x, y, photo))
-          or bordered.rows[y][x] == plain.rows[y][x]
+    design == Design { ..without, border: design.border, has_border_gap: design.has_border_gap }
+      and every y in 0..photo.height {
+        every x in 0..photo.width {
+          (design.border is some(border) and border.covers(x, y, photo))
+            or bordered.rows[y][x] == plain.rows[y][x]
+        }
       }
-    }
   )
 }
 

@@ -78,7 +78,10 @@ fn main() -> u8 {
     Console.print("details at size {details.part.size}, {shading(details.shade, options.shading)}")
   }
 
-  if design.border is some(border) { Console.print("border at width {border.width}") }
+  if design.border is some(border) {
+    gap = if design.has_border_gap { ", with a gap at a protected area" } else { "" }
+    Console.print("border at width {border.width}{gap}")
+  }
 
   0
 }

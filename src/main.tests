@@ -332,13 +332,28 @@ test "a border is painted over the outermost pixels, and the rest is as without 
   })
 }
 
+const gap = ", with a gap at a protected area"
+
 test "a border has a gap where a protected area reaches the edge" with scenarios {
   with_photos(() => {
     expect run_command("night.ppm Tea -k 0,0,10,99 --border white -o out.ppm")
-      == CommandResult { stdout: "size 12 in 24,21,32,17, no shading\nborder at width 1\n" }
+      == CommandResult { stdout: "size 12 in 24,21,32,17, no shading\nborder at width 1{gap}\n" }
     banner = saved("out.ppm")
     expect banner.rows.all(row => row[..10] == List.filled(10, gray(20)) and row[79] == color.white)
     expect banner.rows[each(0, 59)][10..] == List.filled(70, color.white)
+  })
+}
+
+test "a gap is reported just if a pixel of the border is left out" with scenarios {
+  (area, left_out, ending) =
+    each(("60,90,40,30", 80, gap), ("60,90,1,29", 1, gap), ("60,90,40,28", 0, ""))
+  with_photos(() => {
+    scenarios.write_file("photo.ppm", ppm.encode(wall(160, 120)))
+    expect run_command("-o out.png photo.ppm Fête --border white -k {area}")
+      == CommandResult { stdout: "size 12 in 61,51,37,18, no shading\nborder at width 2{ending}\n" }
+    bottom = saved("out.png").rows[118..].flatten()
+    expect bottom.count(pixel => pixel == gray(40)) == left_out
+    expect bottom.count(pixel => pixel == color.white) == 2 * 160 - left_out
   })
 }
 

@@ -213,12 +213,38 @@ pub fn Border.paint(self, edit photo: Picture, protected: [Rect]) {
   require @width <= photo.width, @width <= photo.height
   claim is_filled(photo, old photo, @color, protected, (x, y) => @covers(x, y, old photo))
 
-  top = Rect { ..photo.bounds(), height: @width }
-  left = Rect { ..photo.bounds(), width: @width }
+  (top, left, bottom, right) = @strips(photo)
   fill(edit photo, top, @color, protected)
   fill(edit photo, left, @color, protected)
-  fill(edit photo, Rect { ..top, y: photo.height - @width }, @color, protected)
-  fill(edit photo, Rect { ..left, x: photo.width - @width }, @color, protected)
+  fill(edit photo, bottom, @color, protected)
+  fill(edit photo, right, @color, protected)
+}
+
+// Whether painting the border leaves out any of its pixels.
+pub fn Border.has_gap(self, photo: Picture, protected: [Rect]) -> Bool {
+  require @width <= photo.width, @width <= photo.height
+  claim result == any y in 0..photo.height {
+    any x in 0..photo.width {
+      @covers(x, y, photo) and protected.any(area => area.contains(x, y))
+    }
+  }
+
+  (top, left, bottom, right) = @strips(photo)
+  protected.any(
+    area => area.overlaps(top)
+      or area.overlaps(left)
+      or area.overlaps(bottom)
+      or area.overlaps(right)
+  )
+}
+
+// Returns the border's top, left, bottom and right sides, which overlap at the corners.
+fn Border.strips(self, photo: Picture) -> (Rect, Rect, Rect, Rect) {
+  require @width <= photo.width, @width <= photo.height
+
+  top = Rect { ..photo.bounds(), height: @width }
+  left = Rect { ..photo.bounds(), width: @width }
+  (top, left, Rect { ..top, y: photo.height - @width }, Rect { ..left, x: photo.width - @width })
 }
 
 fn fill(edit photo: Picture, strip: Rect, paint: Rgb, protected: [Rect]) {

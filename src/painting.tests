@@ -106,3 +106,15 @@ test "a border leaves out just the pixels that are protected" {
   expect bordered(2, [inside, partway, overhanging])
     == ["#######", "#..####", "#....##", "##...##", "#####..", "#####.."]
 }
+
+type Near = Int where 0 <= it <= 8
+
+test "a border has a gap just if a protected area changes how it's painted" (
+  areas: List<[Near; 4]>,
+) {
+  width: Length = each(0, 1, 2)
+  protected = areas.map(n => Rect { x: n[0], y: n[1], width: n[2], height: n[3] })
+  photo = Grid.filled_by(7, 6, (_, _) => black)
+  expect Border { color: white, width }.has_gap(photo, protected)
+    == (bordered(width, protected) != bordered(width))
+}

@@ -143,7 +143,7 @@ def check_border():
     options = ["-k", kept, "--shading", "panel"]
     summary = run("photo.ppm", "plain.png", *options)
     bordered = run("photo.ppm", "banner.png", *options, "--border", "ffe9a8")
-    assert bordered == summary + "border at width 4\n"
+    assert bordered == summary + "border at width 4, with a gap at a protected area\n"
 
     whole = f"0,0,{WIDTH},{HEIGHT}"
     pictures = photo, read_png("plain.png"), read_png("banner.png")
@@ -169,7 +169,7 @@ def check_large_photo():
     banner = open("large.ppm", "rb").read()[-size:]
     assert banner != photo and banner[size // 2 :] == photo[size // 2 :]
     summary = run("large.png", "large.ppm", "-k", kept, "--border", "black")
-    assert summary.endswith("\nborder at width 75\n")
+    assert summary.endswith("\nborder at width 75, with a gap at a protected area\n")
     banner = open("large.ppm", "rb").read()[-size:]
     assert banner.startswith(bytes(3 * (75 * width + 75)))
     assert banner[size // 2 :] == photo[size // 2 :]
