@@ -43,7 +43,7 @@
 - A letter pixel is solid if the letter covers at least three quarters of it, or covers some of it
   and no more of any pixel around it. So even a small _ or accent has solid pixels.
 - The font has Latin-1, Latin Extended-A, Romanian's ș and ț, and common punctuation. Any other
-  character is refused, including Welsh ẁ, ẃ, ẅ and ỳ, and the message shows the word that holds it.
+  character is refused, including Welsh ẁ, ẃ, ẅ and ỳ, and the message shows its word.
 - Every soft hyphen (U+00AD), byte order mark (U+FEFF) and zero-width space (U+200B) is dropped,
   before trimming or joining accents, and none is a place to wrap. A narrow no-break space (U+202F)
   is an ordinary no-break space.

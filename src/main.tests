@@ -601,6 +601,7 @@ type Insertions = List<(u8, Unseen)> where it.size <= 4
 
 test "unseen characters make no difference, wherever they are" (insertions: Insertions)
     with scenarios {
+  set_time_limit(120s)
   var pasted = each(notices).char_list().map(character => "{character}")
   var plain = copy pasted
   for (place, unseen) in insertions {

@@ -10,7 +10,7 @@ pub table Slip | message: LogLine {
   joined_out
     | "a value that's joined to -o must end in .png or .ppm. If that's a LINE, put -- before it"
   bare_area
-    | "a LINE looks like an area, and each area needs its own --keep. If it's wording, put -- before it"
+    | "a LINE looks like an area: each area needs its own --keep, or if it's words, put -- before it"
   split_title  | "a detail is between two LINEs, and each detail needs its own --detail"
 }
 
