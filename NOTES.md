@@ -1,11 +1,5 @@
 # Notes
 
-## Open questions
-- **Should a LINE such as "-open day" be refused?** A value that's joined to `-o` is to work as
-  before, but that LINE was read as one, and vanished if another `--out` came after it. Rule 5 wins,
-  so a value that's joined to `-o` has to end in .png or .ppm even if a later `--out` replaces it.
-  A LINE that starts with `-o` and has such an ending is still taken for a file's name.
-
 ## Rules that always hold
 1. Every solid pixel of my title and its details has the contrast that I asked for with what lies
    behind it.
@@ -59,6 +53,8 @@
 - A LINE loses its unseen characters and is trimmed before it's tested for being four whole numbers,
   which may be of any size. If there's also a detail between two LINEs, the message is the one about
   `--keep`.
+- A value that's joined to `-o` has to end in .png or .ppm, even if a later `--out` replaces it. So
+  a LINE such as "-open day" is refused, but one with such an ending is taken for a file's name.
 - A protected area may hang over the right or bottom edge. One that covers no pixel is refused.
 - Photos with transparent pixels, more than 8 bits for each channel or CMYK colors are refused, as
   are lossless and arithmetic-coded JPEGs, and PPMs whose largest level isn't 255.
