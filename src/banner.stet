@@ -3,7 +3,7 @@ import ./color { Contrast, Rgb }
 import ./grid { Length, Picture, Rect }
 import ./layout { Layout, Wrappings }
 import ./lettering { FontSize }
-import ./painting { Border, Headline, Shade }
+import ./painting { Border, Drawing, Shade }
 import ./placement { Room, busyness, busyness_in }
 import ./stacking { Details, Part, box_height, box_width, least_size }
 import ./stencil { Backing, has_no_faint_mark }
@@ -31,7 +31,7 @@ pub data Design {
   has_border_gap: Bool = false,
 }
 
-pub data Shaded { part: Part, headline: Headline, shade: Shade }
+pub data Shaded { part: Part, drawing: Drawing, shade: Shade }
 
 pub type Refusal =
   | area_outside(area: Rect, photo: Rect)
@@ -80,7 +80,7 @@ pub fn make(edit photo: Picture, request: Request) -> Design fails Refusal {
   // The title is at least half as large again as its details, and none of it is level with them.
   claim if succeeds and result.details is some(details) {
     2 * result.title.part.size >= 3 * details.part.size
-      and result.title.headline.box().bottom() <= details.headline.y
+      and result.title.drawing.box().bottom() <= details.drawing.y
       and details.part.ink_top - result.title.part.ink_bottom() >= 9
   }
 
@@ -118,7 +118,7 @@ pub fn make(edit photo: Picture, request: Request) -> Design fails Refusal {
   }
 
   // Its size and its line breaks are chosen by the rules in NOTES.md.
-  claim if succeeds and request.size is some(size) { result.layout.size == size }
+  claim if succeeds and request.size is some(size) { result.layout.title_size == size }
   claim if succeeds
       and Wrappings(request.wording, request.details, photo.height) returns wrappings
       and busyness(old photo) returns busy {
@@ -158,8 +158,8 @@ pub fn make(edit photo: Picture, request: Request) -> Design fails Refusal {
   chosen =
     layout.choose(photo, room, request.wording, request.size, request.details) else fail :no_room
   design = request.design(chosen, photo)
-  design.title.headline.paint(edit photo, design.title.shade)
-  if design.details is some(details) { details.headline.paint(edit photo, details.shade) }
+  design.title.drawing.paint(edit photo, design.title.shade)
+  if design.details is some(details) { details.drawing.paint(edit photo, details.shade) }
   prove design.is_painted(photo, old photo, request.protected)
 
   // The border comes last, so that it plays no part in choosing the place or the shade.
@@ -191,10 +191,13 @@ pub fn border_changes_nothing_inside(photo: Picture, request: Request) -> ProofO
 
 // Draws each part of the layout, and chooses its shade.
 fn Request.design(self, chosen: Layout, photo: Picture) -> Design fails Refusal {
-  proved require chosen.box.width == box_width(chosen.block, chosen.details, chosen.size)
-  proved require chosen.box.height == box_height(chosen.block, chosen.details, chosen.size)
+  proved require chosen.box.width == box_width(chosen.title, chosen.details, chosen.title_size)
+  proved require chosen.box.height == box_height(chosen.title, chosen.details, chosen.title_size)
   proved require (chosen.details is none) == (@details is none)
-  proved require if chosen.details is some(under) { under.size_under(chosen.size) <= chosen.size }
+  proved require if chosen.details is some(under) {
+    under.size_under(chosen.title_size) <= chosen.title_size
+  }
+
   claim if succeeds {
     result.layout == chosen
       and result.is_stacked()
@@ -214,21 +217,21 @@ fn Request.design(self, chosen: Layout, photo: Picture) -> Design fails Refusal 
 
   claim if fails :no_panel_for_both
       and chosen.details is some(under)
-      and stacking.title_part(chosen.block, chosen.size, chosen.box) returns upper
+      and stacking.title_part(chosen.title, chosen.title_size, chosen.box) returns upper
       and under.part_under(upper, chosen.box) returns lower
-      and @headline(upper, chosen, @ink) returns title
-      and @headline(lower, chosen, @detail_ink else @ink) returns details {
+      and @draw_part(upper, chosen, @ink) returns title
+      and @draw_part(lower, chosen, @detail_ink else @ink) returns details {
     every shade: Shade {
       not (title.reads(photo, shade) and details.reads(photo, shade))
     }
   }
 
-  upper = stacking.title_part(chosen.block, chosen.size, chosen.box)
-  title = @headline(upper, chosen, @ink)
+  upper = stacking.title_part(chosen.title, chosen.title_size, chosen.box)
+  title = @draw_part(upper, chosen, @ink)
   under = chosen.details
     else return Design { layout: chosen, title: shaded_alone(upper, title, photo), details: none }
   lower = under.part_under(upper, chosen.box)
-  details = @headline(lower, chosen, @detail_ink else @ink)
+  details = @draw_part(lower, chosen, @detail_ink else @ink)
   match @backing {
     :outline => Design {
       layout: chosen,
@@ -243,14 +246,14 @@ fn Request.design(self, chosen: Layout, photo: Picture) -> Design fails Refusal 
 
       Design {
         layout: chosen,
-        title: Shaded { part: upper, headline: title, shade },
-        details: Shaded { part: lower, headline: details, shade },
+        title: Shaded { part: upper, drawing: title, shade },
+        details: Shaded { part: lower, drawing: details, shade },
       }
     }
   }
 }
 
-fn Request.headline(self, part: Part, chosen: Layout, ink: Rgb) -> Headline {
+fn Request.draw_part(self, part: Part, chosen: Layout, ink: Rgb) -> Drawing {
   proved require part.fits_band()
   claim is_drawn(part, result, ink, @contrast)
 
@@ -262,27 +265,27 @@ fn Request.headline(self, part: Part, chosen: Layout, ink: Rgb) -> Headline {
   // Each part has an outline of its own, but only its band of the one panel.
   stencil = @backing.around(
     letters,
-    if @backing is :panel { chosen.size } else { part.size },
+    if @backing is :panel { chosen.title_size } else { part.size },
     above: part.band.y - chosen.box.y,
     below: chosen.box.bottom() - part.band.bottom(),
   )
   proof stacking.drawn_marks_are_solid(part, stencil)
-  Headline { stencil, x: part.band.x, y: part.band.y, ink, contrast: @contrast }
+  Drawing { stencil, x: part.band.x, y: part.band.y, ink, contrast: @contrast }
 }
 
-fn shaded_alone(take part: Part, take headline: Headline, photo: Picture) -> Shaded fails Refusal {
-  claim if succeeds { result.part == old part and result.headline == old headline }
+fn shaded_alone(take part: Part, take drawing: Drawing, photo: Picture) -> Shaded fails Refusal {
+  claim if succeeds { result.part == old part and result.drawing == old drawing }
   claim if succeeds {
-    result.headline.reads(photo, result.shade) and result.is_lightest(photo)
+    result.drawing.reads(photo, result.shade) and result.is_lightest(photo)
   }
 
   claim if fails {
-    (fails :contrast_out_of_reach) and is_hopeless((old headline).ink, (old headline).contrast)
+    (fails :contrast_out_of_reach) and is_hopeless((old drawing).ink, (old drawing).contrast)
   }
 
-  proof painting.some_shade_serves(headline, photo)
-  shade = painting.lightest_shade([headline], photo) else fail :contrast_out_of_reach
-  Shaded { part, headline, shade }
+  proof painting.some_shade_serves(drawing, photo)
+  shade = painting.lightest_shade([drawing], photo) else fail :contrast_out_of_reach
+  Shaded { part, drawing, shade }
 }
 
 // The calmest place is often a corner, where a headline would look cramped without a margin.
@@ -329,25 +332,25 @@ spec fn Design.is_painted(self, banner: Picture, photo: Picture, protected: [Rec
 }
 
 spec fn Design.shown_at(self, x: Int, y: Int, pixel: Rgb) -> Rgb {
-  if @details is some(details) and y >= details.headline.y {
-    details.headline.shown_at(x, y, pixel, details.shade)
+  if @details is some(details) and y >= details.drawing.y {
+    details.drawing.shown_at(x, y, pixel, details.shade)
   } else {
-    @title.headline.shown_at(x, y, pixel, @title.shade)
+    @title.drawing.shown_at(x, y, pixel, @title.shade)
   }
 }
 
-// A part's letters and shading are all in its headline's box.
+// A part's letters and shading are all in its drawing's box.
 spec fn Shaded.is_clear_of(self, border: Border, photo: Picture) -> Bool {
   every y in 0..photo.height {
     every x in 0..photo.width {
-      not (@headline.box().contains(x, y) and border.covers(x, y, photo))
+      not (@drawing.box().contains(x, y) and border.covers(x, y, photo))
     }
   }
 }
 
 spec fn Design.reads(self, photo: Picture) -> Bool {
-  @title.headline.reads(photo, @title.shade)
-    and if @details is some(details) { details.headline.reads(photo, details.shade) }
+  @title.drawing.reads(photo, @title.shade)
+    and if @details is some(details) { details.drawing.reads(photo, details.shade) }
 }
 
 // Whether each outline would fail its own part if it were lighter, or the one panel would fail
@@ -358,7 +361,7 @@ spec fn Design.is_lightest(self, photo: Picture, backing: Backing) -> Bool {
     :outline => @title.is_lightest(photo) and details.is_lightest(photo)
     :panel => details.shade == @title.shade and every other: Shade {
       if other.opacity < details.shade.opacity {
-        not (@title.headline.reads(photo, other) and details.headline.reads(photo, other))
+        not (@title.drawing.reads(photo, other) and details.drawing.reads(photo, other))
       }
     }
   }
@@ -366,15 +369,15 @@ spec fn Design.is_lightest(self, photo: Picture, backing: Backing) -> Bool {
 
 spec fn Shaded.is_lightest(self, photo: Picture) -> Bool {
   every other: Shade {
-    if other.opacity < @shade.opacity { not @headline.reads(photo, other) }
+    if other.opacity < @shade.opacity { not @drawing.reads(photo, other) }
   }
 }
 
 // Whether the parts are the layout's, and share out its box as NOTES.md says.
 spec fn Design.is_stacked(self) -> Bool {
-  (box, size, title) = (@layout.box, @layout.size, @title.part)
+  (box, size, title) = (@layout.box, @layout.title_size, @title.part)
   last = @details?.part else title
-  title.block == @layout.block
+  title.block == @layout.title
     and title.size == size
     and title.band == Rect { ..box, height: title.band.height }
     and title.ink_top == box.y + size / 3
@@ -395,26 +398,21 @@ spec fn Design.is_stacked(self) -> Bool {
 }
 
 spec fn Design.is_drawn_for(self, request: Request) -> Bool {
-  is_drawn(@title.part, @title.headline, request.ink, request.contrast)
+  is_drawn(@title.part, @title.drawing, request.ink, request.contrast)
     and if @details is some(details) {
-      is_drawn(
-        details.part,
-        details.headline,
-        request.detail_ink else request.ink,
-        request.contrast,
-      )
+      is_drawn(details.part, details.drawing, request.detail_ink else request.ink, request.contrast)
     }
 }
 
-// Whether the headline is the part's letters, and no mark is so thin that the rule on contrast
+// Whether the drawing is the part's letters, and no mark is so thin that the rule on contrast
 // misses it.
-spec fn is_drawn(part: Part, headline: Headline, ink: Rgb, contrast: Contrast) -> Bool {
-  headline.ink == ink
-    and headline.contrast == contrast
-    and headline.box() == part.band
-    and part.is_drawn_in(headline.stencil)
-    and has_no_faint_mark(headline.stencil)
-    and any row in headline.stencil.rows {
+spec fn is_drawn(part: Part, drawing: Drawing, ink: Rgb, contrast: Contrast) -> Bool {
+  drawing.ink == ink
+    and drawing.contrast == contrast
+    and drawing.box() == part.band
+    and part.is_drawn_in(drawing.stencil)
+    and has_no_faint_mark(drawing.stencil)
+    and any row in drawing.stencil.rows {
       any cover in row { cover.letter == 255 }
     }
 }

@@ -15,9 +15,9 @@ fn tea() -> Request {
 }
 
 // Visits the photo's position for each pixel of the stencil, and how much letter is on it.
-fn each_letter_pixel(headline: Headline, visit: fn(Int, Int, u8)) {
-  for y, row in headline.stencil.rows {
-    for x, cover in row { visit(headline.x + x, headline.y + y, cover.letter) }
+fn each_letter_pixel(drawing: Drawing, visit: fn(Int, Int, u8)) {
+  for y, row in drawing.stencil.rows {
+    for x, cover in row { visit(drawing.x + x, drawing.y + y, cover.letter) }
   }
 }
 
@@ -38,7 +38,7 @@ test "a banner keeps the spec's three promises" (
   design = make(edit photo, Request { ..tea(), protected: [kept], ink, contrast, backing })
 
   var behind = List<Rgb>()
-  each_letter_pixel(design.title.headline, (x, y, letter) => {
+  each_letter_pixel(design.title.drawing, (x, y, letter) => {
     if letter == 255 {
       expect photo.at(x, y) == ink
       behind.push(original.at(x, y))
@@ -62,7 +62,7 @@ test "on a dark photo, only the letters are painted" {
   var photo = copy original
   design = make(edit photo, Request { ..tea(), backing: each(Backing.all) })
   expect design.title.shade.opacity == 0
-  each_letter_pixel(design.title.headline, (x, y, letter) => {
+  each_letter_pixel(design.title.drawing, (x, y, letter) => {
     if letter > 0 { photo.set(x, y, original.at(x, y)) }
   })
 
@@ -130,9 +130,9 @@ fn notice(details: Str, fixed_size: FontSize? = none) -> Request {
 }
 
 // Checks that a part's solid pixels have its color, and returns the original's pixels behind them.
-fn behind_solid(headline: Headline, ink: Rgb, banner: Picture, original: Picture) -> List<Rgb> {
+fn behind_solid(drawing: Drawing, ink: Rgb, banner: Picture, original: Picture) -> List<Rgb> {
   var behind = List<Rgb>()
-  each_letter_pixel(headline, (x, y, letter) => {
+  each_letter_pixel(drawing, (x, y, letter) => {
     if letter == 255 {
       expect banner.at(x, y) == ink
       behind.push(original.at(x, y))
@@ -174,7 +174,7 @@ test "a notice keeps its promises for both parts" (
 
   parts = [design.title, design.details else panic("it has details")]
   enough = List.filled_by(2, at => {
-    behind = behind_solid(parts[at].headline, inks[at], photo, original)
+    behind = behind_solid(parts[at].drawing, inks[at], photo, original)
     every_shade().filter(shade => behind.all(pixel => contrast.is_met(inks[at], shade.over(pixel))))
   })
 

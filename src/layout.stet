@@ -11,10 +11,12 @@ import ./wording { Wording }
 // Comparing every wrapping would sometimes give a tower of single words.
 const wrappings_compared = 3
 
-// `block` and `size` are the title's, and `box` holds it and any details.
-pub data Layout { block: Block, size: FontSize, details: DetailBlock?, box: Rect }
+// The box holds the whole headline.
+pub data Layout { title: Block, title_size: FontSize, details: DetailBlock?, box: Rect }
 
-pub spec fn Layout.fits(self, room: Room) -> Bool { can_go_in(@block, @details, @size, @box, room) }
+pub spec fn Layout.fits(self, room: Room) -> Bool {
+  can_go_in(@title, @details, @title_size, @box, room)
+}
 
 spec fn can_go_in(
   block: Block,
@@ -47,14 +49,14 @@ pub spec fn Wrappings.have_no_room(self, size: FontSize, room: Room) -> Bool {
 spec fn Layout.has_widest_details(self, wrappings: Wrappings, room: Room) -> Bool {
   any at in 0..wrappings.details.size {
     wrappings.details[at] == @details and every wider in 0..at {
-      none_has_room(wrappings.titles, wrappings.details[wider], @size, room)
+      none_has_room(wrappings.titles, wrappings.details[wider], @title_size, room)
     }
   }
 }
 
 // Whether it has all of the title's words and all of the details', each in order.
 pub spec fn Layout.spells(self, title: Wording, details: Details?) -> Bool {
-  title.is_spelled_by(@block.lines) and is_wrapping_of(@details, details)
+  title.is_spelled_by(@title.lines) and is_wrapping_of(@details, details)
 }
 
 spec fn is_wrapping_of(wrapped: DetailBlock?, details: Details?) -> Bool {
@@ -66,7 +68,7 @@ spec fn is_wrapping_of(wrapped: DetailBlock?, details: Details?) -> Bool {
 
 // Whether its line breaks and its place are the ones that the rules give at its size.
 pub spec fn Layout.is_best_of(self, wrappings: Wrappings, busy: SummedArea, room: Room) -> Bool {
-  wrappings.titles.has(@block)
+  wrappings.titles.has(@title)
     and @has_widest_details(wrappings, room)
     and @is_calmest_of(wrappings.titles, busy, room)
     and @is_in_calmest_place(busy, room)
@@ -84,7 +86,7 @@ spec fn Layout.is_in_calmest_place(self, busy: SummedArea, room: Room) -> Bool {
 // Whether none of the first three blocks that have room could go anywhere calmer for its area.
 spec fn Layout.is_calmest_of(self, blocks: [Block], busy: SummedArea, room: Room) -> Bool {
   every at in 0..blocks.size {
-    if blocks[..at].count(block => has_room(block, @details, @size, room)) < 3 {
+    if blocks[..at].count(block => has_room(block, @details, @title_size, room)) < 3 {
       @is_as_calm_as(blocks[at], busy, room)
     }
   }
@@ -92,7 +94,7 @@ spec fn Layout.is_calmest_of(self, blocks: [Block], busy: SummedArea, room: Room
 
 spec fn Layout.is_as_calm_as(self, block: Block, busy: SummedArea, room: Room) -> Bool {
   every other: Rect {
-    if can_go_in(block, @details, @size, other, room) {
+    if can_go_in(block, @details, @title_size, other, room) {
       busy.sum_in(@box) * (other.width * other.height)
         <= busy.sum_in(other) * (@box.width * @box.height)
     }
@@ -108,8 +110,8 @@ pub spec fn Layout.is_nearly_largest(
   shorter_side: Int,
   room: Room,
 ) -> Bool {
-  least <= @size <= max(shorter_side / 10, least) and every larger: FontSize {
-    if larger <= shorter_side / 10 and larger * 9 / 10 > @size {
+  least <= @title_size <= max(shorter_side / 10, least) and every larger: FontSize {
+    if larger <= shorter_side / 10 and larger * 9 / 10 > @title_size {
       wrappings.have_no_room(larger, room)
     }
   }
@@ -147,7 +149,7 @@ pub fn choose(
 ) -> Layout? {
   proved require if fixed_size is some(size) { size >= least_size(details) }
   claim if result is some(layout) { layout.fits(room) and layout.spells(wording, details) }
-  claim if result is some(layout) and fixed_size is some(size) { layout.size == size }
+  claim if result is some(layout) and fixed_size is some(size) { layout.title_size == size }
   claim if placement.busyness(photo) returns busy
       and Wrappings(wording, details, photo.height) returns wrappings {
     match result {
@@ -196,7 +198,7 @@ pub fn choose(
 // place.
 fn best_at_size(busy: SummedArea, room: Room, wrappings: Wrappings, size: FontSize) -> Layout? {
   claim if result is some(layout) {
-    layout.fits(room) and layout.size == size and layout.is_best_of(wrappings, busy, room)
+    layout.fits(room) and layout.title_size == size and layout.is_best_of(wrappings, busy, room)
   }
 
   claim if result is none { wrappings.have_no_room(size, room) }
@@ -222,9 +224,9 @@ fn calmest_wrapping(
 ) -> Layout? {
   claim if result is some(layout) {
     layout.fits(room)
-      and layout.size == size
+      and layout.title_size == size
       and layout.details == details
-      and blocks.has(layout.block)
+      and blocks.has(layout.title)
   }
 
   claim if result is some(layout) { layout.is_in_calmest_place(busy, room) }
@@ -237,9 +239,9 @@ fn calmest_wrapping(
       and compared < 3
     invariant if best is some(layout) {
       layout.fits(room)
-        and layout.size == size
+        and layout.title_size == size
         and layout.details == details
-        and blocks.has(layout.block)
+        and blocks.has(layout.title)
     }
 
     invariant if best is some(layout) {
@@ -285,9 +287,9 @@ fn placed(
   claim (result is not none) == has_room(block, details, size, room)
   claim if result is some(layout) {
     layout.fits(room)
-      and layout.size == size
+      and layout.title_size == size
       and layout.details == details
-      and layout.block == block
+      and layout.title == block
   }
 
   claim if result is some(layout) {
@@ -296,7 +298,7 @@ fn placed(
 
   (width, height) = stacking.extent(block, details, size)
   if width > room.frame.width or height > room.frame.height { return none }
-  Layout { block, size, details, box: try room.calmest(busy, width, height) }
+  Layout { title: block, title_size: size, details, box: try room.calmest(busy, width, height) }
 }
 
 // Compares two boxes' busyness for their areas, with no rounding.

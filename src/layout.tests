@@ -10,14 +10,14 @@ fn lay_out(photo: Picture, text: Str, size: FontSize?, protected: List<Rect> = [
 
 test "where all is calm, the wording takes as few lines as it can" {
   layout = lay_out(flat(), "Harvest Supper", none)
-  expect layout?.size == 20 and layout?.block.lines == ["Harvest Supper"]
+  expect layout?.title_size == 20 and layout?.title.lines == ["Harvest Supper"]
 }
 
 test "it wraps to stay on a calm strip" {
   grain = noise(240, 200, 0)
   photo = Grid.filled_by(240, 200, (x, y) => if x < 110 { gray(50) } else { grain.at(x, y) })
   expect lay_out(photo, "Harvest Supper", none) is some(layout)
-    and layout.block.lines == ["Harvest", "Supper"]
+    and layout.title.lines == ["Harvest", "Supper"]
     and layout.box.right() < 110
 }
 
@@ -31,19 +31,19 @@ const four_words = "Soup Soup and Soup"
 
 test "the three widest wrappings are compared, and no more" {
   (strip, lines) = each((200, 1), (110, 2), (98, 3), (60, 3))
-  expect lay_out(with_calm_strip(strip), four_words, 16)?.block.lines.size == lines
+  expect lay_out(with_calm_strip(strip), four_words, 16)?.title.lines.size == lines
 }
 
 test "a wrapping with no room doesn't count as one of the three" {
   in_the_way: List<Rect> = [Rect { x: 180, y: 0, width: 60, height: 200 }]
-  expect lay_out(with_calm_strip(60), four_words, 16, in_the_way)?.block.lines.size == 4
+  expect lay_out(with_calm_strip(60), four_words, 16, in_the_way)?.title.lines.size == 4
 }
 
 test "a smaller box doesn't win just by having fewer pixels" {
   // One line takes 145 by 27 pixels, some of them on the busier right. Two take 98 by 52.
   photo =
     Grid.filled_by(240, 200, (x, y) => gray(u8((x + y) % 2 * if x < 110 { 100 } else { 115 })))
-  expect lay_out(photo, "Harvest Tea", 20)?.block.lines == ["Harvest", "Tea"]
+  expect lay_out(photo, "Harvest Tea", 20)?.title.lines == ["Harvest", "Tea"]
 }
 
 // The rules in NOTES.md, with each wrapping's place left to `Room.calmest`.
@@ -55,7 +55,12 @@ fn plain_layout(photo: Picture, room: Room, wording: Wording) -> Layout? {
     placed = wording.wrappings(99).filter_map(lines => {
       block = Block(lines)
       mask = block.mask(size)
-      Layout { block, size, details: none, box: try room.calmest(busy, mask.width, mask.height) }
+      Layout {
+        title: block,
+        title_size: size,
+        details: none,
+        box: try room.calmest(busy, mask.width, mask.height),
+      }
     })
 
     if placed.is_empty() { continue }
@@ -80,7 +85,9 @@ test "it agrees with a plain version" (words: [Word; 4], strengths: [Tenth; 9], 
 
 test "it shrinks to get past a protected area, unless its size is fixed" {
   protected: List<Rect> = [Rect { x: 80, y: 0, width: 160, height: 200 }]
-  expect lay_out(flat(), "Harvest Supper", none, protected)?.size == 16  // "Harvest" then takes 79.
+
+  // "Harvest" then takes 79.
+  expect lay_out(flat(), "Harvest Supper", none, protected)?.title_size == 16
   expect lay_out(flat(), "Harvest Supper", 20, protected) is none
 }
 
@@ -88,7 +95,8 @@ test "each step takes a tenth off the size" {
   photo = Grid.filled_by(400, 400, (_, _) => gray(50))
   sizes = List.filled_by(29, n => {
     (width, _) = Block(["Supper"]).extent(40 - n)
-    lay_out(photo, "Supper", none, [Rect { x: width, y: 0, width: 400, height: 400 }])?.size else 0
+    lay_out(photo, "Supper", none, [Rect { x: width, y: 0, width: 400, height: 400 }])?.title_size
+      else 0
   })
 
   expect Set.of(sizes).keys() == [40, 36, 32, 28, 25, 22, 19, 17, 15, 13, 12]
@@ -97,7 +105,7 @@ test "each step takes a tenth off the size" {
 test "a tower of words is tried if it only just fits" {
   words: List<Text> = List.filled(each(2, 7, 30), "Tea")
   (width, height) = Block(words).extent(min_size)
-  expect lay_out(noise(width, height, 0), words.join(" "), none)?.block.lines == words
+  expect lay_out(noise(width, height, 0), words.join(" "), none)?.title.lines == words
 }
 
 test "low marks fit in a photo that's shorter than their lines" {
@@ -131,7 +139,7 @@ fn right_of(x: Length) -> List<Rect> { [Rect { x, y: 0, width: 400, height: 400 
 
 test "the title wraps to reach a calmer place, but its details don't" {
   layout = lay_out_notice(with_calm_strip(90), "Harvest Supper", "Sunday at 4 pm", 18)
-  expect layout?.block.lines == ["Harvest", "Supper"]
+  expect layout?.title.lines == ["Harvest", "Supper"]
   expect layout?.details?.block.lines == ["Sunday at 4 pm"]
 }
 
@@ -139,17 +147,17 @@ test "the details wrap only if no wrapping of the title leaves them room" {
   // On one line, the details have 105 pixels of ink, and the box adds 6 on each side.
   (free, lines) = each((117, 1), (116, 2))
   layout = lay_out_notice(flat(), "Harvest Supper", "Sunday at 4 pm", 18, protected: right_of(free))
-  expect layout?.block.lines.size == 2 and layout?.details?.block.lines.size == lines
+  expect layout?.title.lines.size == 2 and layout?.details?.block.lines.size == lines
 }
 
 test "the details wrap before the title shrinks" {
   layout = lay_out_notice(flat(), "Tea", "Sunday at 4 pm", none, protected: right_of(100))
-  expect layout?.size == 20 and layout?.details?.block.lines == ["Sunday", "at 4 pm"]
+  expect layout?.title_size == 20 and layout?.details?.block.lines == ["Sunday", "at 4 pm"]
 }
 
 test "a title starts at its least size, if that's over a tenth of the photo" {
-  expect lay_out_notice(noise(100, 100, 0), "Tea", "at 4", none)?.size == 18
-  expect lay_out_notice(flat(), "Tea", "at 4", none, 17)?.size == 26
+  expect lay_out_notice(noise(100, 100, 0), "Tea", "at 4", none)?.title_size == 18
+  expect lay_out_notice(flat(), "Tea", "at 4", none, 17)?.title_size == 26
 }
 
 test "a title with details shrinks by the usual steps, and stops at its least size" {
@@ -158,7 +166,7 @@ test "a title with details shrinks by the usual steps, and stops at its least si
   photo = Grid.filled_by(400, 400, (_, _) => gray(50))
   sizes = List.filled_by(29, n => {
     (width, _) = Block(["Supper"]).extent(40 - n)
-    lay_out_notice(photo, "Supper", "at 4", none, detail_size, right_of(width))?.size else 0
+    lay_out_notice(photo, "Supper", "at 4", none, detail_size, right_of(width))?.title_size else 0
   })
 
   expect Set.of(sizes).keys() == expected
@@ -191,8 +199,8 @@ fn plain_notice(photo: Picture, room: Room, title: Wording, details: Details) ->
         width = max(upper.0, lower.0) + size / 3 * 2
         height = upper.1 + size / 2 + lower.1 + size / 3 * 2
         Layout {
-          block: Block(lines),
-          size,
+          title: Block(lines),
+          title_size: size,
           details: under,
           box: try room.calmest(busy, width, height),
         }

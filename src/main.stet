@@ -73,7 +73,7 @@ fn main() -> u8 {
   }
 
   title_shading = shading(design.title.shade, options.shading)
-  Console.print("size {design.layout.size} in {design.layout.box}, {title_shading}")
+  Console.print("size {design.layout.title_size} in {design.layout.box}, {title_shading}")
   if design.details is some(details) {
     Console.print("details at size {details.part.size}, {shading(details.shade, options.shading)}")
   }

@@ -15,22 +15,22 @@ pub fn Shade.over(self, pixel: Rgb) -> Rgb {
 }
 
 // A title or its details, as a stencil with its top left corner at x and y.
-pub data Headline { stencil: Stencil, x: Length, y: Length, ink: Rgb, contrast: Contrast }
+pub data Drawing { stencil: Stencil, x: Length, y: Length, ink: Rgb, contrast: Contrast }
 
-pub fn Headline.box(self) -> Rect {
+pub fn Drawing.box(self) -> Rect {
   Rect { x: @x, y: @y, width: @stencil.width, height: @stencil.height }
 }
 
-pub spec fn Headline.is_inside(self, photo: Picture) -> Bool {
+pub spec fn Drawing.is_inside(self, photo: Picture) -> Bool {
   @x + @stencil.width <= photo.width and @y + @stencil.height <= photo.height
 }
 
 // Whether every solid letter pixel has the contrast with the shaded photo behind it.
-pub spec fn Headline.reads(self, photo: Picture, shade: Shade) -> Bool {
+pub spec fn Drawing.reads(self, photo: Picture, shade: Shade) -> Bool {
   every row in 0..@stencil.height { @row_reads(photo, shade, row) }
 }
 
-spec fn Headline.row_reads(self, photo: Picture, shade: Shade, row: Int) -> Bool {
+spec fn Drawing.row_reads(self, photo: Picture, shade: Shade, row: Int) -> Bool {
   @is_inside(photo) and 0 <= row < @stencil.height and every column in 0..@stencil.width {
     if @stencil.rows[row][column].letter == 255 {
       @contrast.is_met(@ink, shade.over(photo.rows[@y + row][@x + column]))
@@ -38,8 +38,8 @@ spec fn Headline.row_reads(self, photo: Picture, shade: Shade, row: Int) -> Bool
   }
 }
 
-// Whether `banner` is `photo` with this headline and shade on it, and no other change.
-pub spec fn Headline.is_painted(self, banner: Picture, photo: Picture, shade: Shade) -> Bool {
+// Whether `banner` is `photo` with this drawing and shade on it, and no other change.
+pub spec fn Drawing.is_painted(self, banner: Picture, photo: Picture, shade: Shade) -> Bool {
   banner.width == photo.width and banner.height == photo.height and every y in 0..photo.height {
     every x in 0..photo.width {
       banner.rows[y][x] == @shown_at(x, y, photo.rows[y][x], shade)
@@ -47,7 +47,7 @@ pub spec fn Headline.is_painted(self, banner: Picture, photo: Picture, shade: Sh
   }
 }
 
-pub spec fn Headline.shown_at(self, x: Int, y: Int, pixel: Rgb, shade: Shade) -> Rgb {
+pub spec fn Drawing.shown_at(self, x: Int, y: Int, pixel: Rgb, shade: Shade) -> Rgb {
   if @box().contains(x, y) {
     painted(pixel, @stencil.rows[y - @y][x - @x], shade, @ink)
   } else {
@@ -55,80 +55,78 @@ pub spec fn Headline.shown_at(self, x: Int, y: Int, pixel: Rgb, shade: Shade) ->
   }
 }
 
-pub spec fn all_read(headlines: [Headline], photo: Picture, shade: Shade) -> Bool {
-  every headline in headlines { headline.reads(photo, shade) }
+pub spec fn all_read(drawings: [Drawing], photo: Picture, shade: Shade) -> Bool {
+  every drawing in drawings { drawing.reads(photo, shade) }
 }
 
 // Returns none if no one shade gives them all their contrast. Each opacity is tried in turn, since
 // bisecting would go wrong for a mid-tone ink: darkening a bright pixel lowers the contrast before
 // it raises it.
-pub fn lightest_shade(headlines: [Headline], photo: Picture) -> Shade? {
-  require headlines.size > 0
-  require headlines.all(each => each.box().right() <= photo.width)
-  require headlines.all(each => each.box().bottom() <= photo.height)
-  claim if result is some(shade) { all_read(headlines, photo, shade) }
+pub fn lightest_shade(drawings: [Drawing], photo: Picture) -> Shade? {
+  require drawings.size > 0
+  require drawings.all(each => each.box().right() <= photo.width)
+  require drawings.all(each => each.box().bottom() <= photo.height)
+  claim if result is some(shade) { all_read(drawings, photo, shade) }
   claim every other: Shade {
-    if all_read(headlines, photo, other) {
-      result is some(shade) and shade.opacity <= other.opacity
-    }
+    if all_read(drawings, photo, other) { result is some(shade) and shade.opacity <= other.opacity }
   }
 
-  // Each tone has its own, since dark shades may keep failing one headline, and pale ones another.
-  var hardest_for_dark = Row { headline: 0, number: 0 }, hardest_for_pale = hardest_for_dark
+  // Each tone has its own, since dark shades may keep failing one drawing, and pale ones another.
+  var hardest_for_dark = Row { drawing: 0, number: 0 }, hardest_for_pale = hardest_for_dark
   for opacity in 0..256 {
     // Every lighter shade has been tried.
     invariant every other: Shade {
-      if other.opacity < opacity { not all_read(headlines, photo, other) }
+      if other.opacity < opacity { not all_read(drawings, photo, other) }
     }
 
     dark = Shade { tone: :dark, opacity: u8(opacity) }
     pale = Shade { ..dark, tone: :pale }
-    hardest_for_dark = unreadable_among(headlines, photo, dark, hardest_for_dark) else return dark
-    hardest_for_pale = unreadable_among(headlines, photo, pale, hardest_for_pale) else return pale
+    hardest_for_dark = unreadable_among(drawings, photo, dark, hardest_for_dark) else return dark
+    hardest_for_pale = unreadable_among(drawings, photo, pale, hardest_for_pale) else return pale
   }
 
   none
 }
 
 // At full opacity, the photo makes no difference.
-pub proof fn some_shade_serves(headline: Headline, photo: Picture) {
+pub proof fn some_shade_serves(drawing: Drawing, photo: Picture) {
   claim every behind: Rgb {
-    if headline.is_inside(photo) and headline.contrast.is_met(headline.ink, behind) {
-      headline.reads(photo, Shade { tone: :dark, opacity: 255 })
-        or headline.reads(photo, Shade { tone: :pale, opacity: 255 })
+    if drawing.is_inside(photo) and drawing.contrast.is_met(drawing.ink, behind) {
+      drawing.reads(photo, Shade { tone: :dark, opacity: 255 })
+        or drawing.reads(photo, Shade { tone: :pale, opacity: 255 })
     }
   }
 
-  color.extremes_contrast_most(headline.contrast, headline.ink)
+  color.extremes_contrast_most(drawing.contrast, drawing.ink)
 }
 
-// A row of one of several headlines.
-data Row { headline: Size, number: Size }
+// A row of one of several drawings.
+data Row { drawing: Size, number: Size }
 
-spec fn Row.is_among(self, headlines: [Headline]) -> Bool {
-  @headline < headlines.size and @number <= headlines[@headline].stencil.height
+spec fn Row.is_among(self, drawings: [Drawing]) -> Bool {
+  @drawing < drawings.size and @number <= drawings[@drawing].stencil.height
 }
 
 // The search begins at `first`, where the last shade failed, as most shades fail there too.
-fn unreadable_among(headlines: [Headline], photo: Picture, shade: Shade, first: Row) -> Row? {
-  proved require first.is_among(headlines) and every each in headlines { each.is_inside(photo) }
-  claim (result is none) == all_read(headlines, photo, shade)
-  claim if result is some(row) { row.is_among(headlines) }
+fn unreadable_among(drawings: [Drawing], photo: Picture, shade: Shade, first: Row) -> Row? {
+  proved require first.is_among(drawings) and every each in drawings { each.is_inside(photo) }
+  claim (result is none) == all_read(drawings, photo, shade)
+  claim if result is some(row) { row.is_among(drawings) }
 
-  if headlines[first.headline].unreadable_row(photo, shade, first.number) is some(number) {
+  if drawings[first.drawing].unreadable_row(photo, shade, first.number) is some(number) {
     return Row { ..first, number }
   }
 
-  for at, headline in headlines {
-    if at != first.headline and headline.unreadable_row(photo, shade, 0) is some(number) {
-      return Row { headline: at, number }
+  for at, drawing in drawings {
+    if at != first.drawing and drawing.unreadable_row(photo, shade, 0) is some(number) {
+      return Row { drawing: at, number }
     }
   }
 
   none
 }
 
-fn Headline.unreadable_row(self, photo: Picture, shade: Shade, first: Int) -> Int? {
+fn Drawing.unreadable_row(self, photo: Picture, shade: Shade, first: Int) -> Int? {
   proved require @is_inside(photo) and 0 <= first <= @stencil.height
   claim (result is none) == @reads(photo, shade)
   claim if result is some(row) { 0 <= row < @stencil.height }
@@ -144,7 +142,7 @@ fn Headline.unreadable_row(self, photo: Picture, shade: Shade, first: Int) -> In
   none
 }
 
-fn Headline.is_row_readable(self, photo: Picture, shade: Shade, row: Int) -> Bool {
+fn Drawing.is_row_readable(self, photo: Picture, shade: Shade, row: Int) -> Bool {
   proved require @is_inside(photo) and 0 <= row < @stencil.height
   claim result == @row_reads(photo, shade, row)
 
@@ -158,7 +156,7 @@ fn Headline.is_row_readable(self, photo: Picture, shade: Shade, row: Int) -> Boo
   true
 }
 
-pub fn Headline.paint(self, edit photo: Picture, shade: Shade) {
+pub fn Drawing.paint(self, edit photo: Picture, shade: Shade) {
   require @box().right() <= photo.width, @box().bottom() <= photo.height
   claim @is_painted(photo, old photo, shade)
 
@@ -172,7 +170,7 @@ pub fn Headline.paint(self, edit photo: Picture, shade: Shade) {
   }
 }
 
-spec fn Headline.is_painted_before(
+spec fn Drawing.is_painted_before(
   self,
   next_x: Int,
   next_y: Int,

@@ -4,8 +4,8 @@ import ./grid { Grid }
 const solid = Cover { letter: 255, backing: 255 }
 const usual = Contrast { hundredths: 450 }
 
-fn column(y: Length, height: Length, ink: Rgb, contrast: Contrast) -> Headline {
-  Headline { stencil: Grid.filled_by(1, height, (_, _) => solid), x: 0, y, ink, contrast }
+fn column(y: Length, height: Length, ink: Rgb, contrast: Contrast) -> Drawing {
+  Drawing { stencil: Grid.filled_by(1, height, (_, _) => solid), x: 0, y, ink, contrast }
 }
 
 // Returns the shade for a column of solid letter pixels over these colors.
@@ -41,7 +41,7 @@ fn shared_shade(behind: [Rgb; 4], inks: [Rgb; 2], contrast: Contrast) -> Shade? 
   lightest_shade([column(0, 2, inks[0], contrast), column(2, 2, inks[1], contrast)], photo)
 }
 
-test "a shared shade can be darker than either headline would need alone" {
+test "a shared shade can be darker than either drawing would need alone" {
   behind = [white, white, gray(70), gray(70)]
   expect shared_shade(behind, [gray(140); 2], Contrast { hundredths: 300 })?.opacity == 255 - 65
 }
@@ -68,12 +68,12 @@ test "a shared shade agrees with trying every shade" (
 }
 
 // A letter's edge, from its middle outward, one pixel in from the photo's corner.
-fn edge() -> Headline {
+fn edge() -> Drawing {
   covers = [(255, 255), (128, 255), (0, 255), (0, 128), (0, 0)].map(((letter, backing)) => {
     Cover { letter: u8(letter), backing: u8(backing) }
   })
 
-  Headline { stencil: Grid.of_rows(5, [covers]), x: 1, y: 1, ink: white, contrast: usual }
+  Drawing { stencil: Grid.of_rows(5, [covers]), x: 1, y: 1, ink: white, contrast: usual }
 }
 
 test "only solid pixels call for shading" {

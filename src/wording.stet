@@ -1,4 +1,5 @@
-// The headline's words, and the ways to break them into lines. Widths are in the font's dots.
+// The words of a title or its details, and the ways to break them into lines. Widths are in the
+// font's dots.
 import unicode
 import ./font
 

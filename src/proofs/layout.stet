@@ -3,7 +3,7 @@ part of layout
 
 // A layout that's as calm for its area as a second one beats all that the second does.
 proof fn calmer_still(first: Layout, second: Layout, block: Block, busy: SummedArea, room: Room) {
-  require first.size == second.size, first.details == second.details
+  require first.title_size == second.title_size, first.details == second.details
   require second.box.width > 0, second.box.height > 0
   require second.is_as_calm_as(block, busy, room)
   require busy.sum_in(first.box) * (second.box.width * second.box.height)
@@ -11,7 +11,7 @@ proof fn calmer_still(first: Layout, second: Layout, block: Block, busy: SummedA
   claim first.is_as_calm_as(block, busy, room)
 
   prove every other: Rect {
-    if can_go_in(block, first.details, first.size, other, room) {
+    if can_go_in(block, first.details, first.title_size, other, room) {
       busy.sum_in(first.box) * (other.width * other.height)
         <= busy.sum_in(other) * (first.box.width * first.box.height)
     }
