@@ -5,20 +5,15 @@ import ./layout { Layout, Wrappings }
 import ./lettering { FontSize }
 import ./painting { Border, Drawing, Shade }
 import ./placement { Room, busyness, busyness_in }
-import ./stacking { Details, Part, box_height, box_width, least_size }
+import ./stacking { Part, PartRequest, box_height, box_width, least_size }
 import ./stencil { Backing, has_no_faint_mark }
-import ./wording { Wording }
 
-// `wording`, `ink` and `size` are the title's.
 pub data Request {
-  wording: Wording,
+  title: PartRequest,
+  details: PartRequest? = none,
   protected: List<Rect>,
-  ink: Rgb,
   contrast: Contrast,
   backing: Backing,
-  size: FontSize?,
-  details: Details? = none,
-  detail_ink: Rgb? = none,  // If it's none, the details have the title's.
   border: Rgb? = none,
 }
 
@@ -55,7 +50,7 @@ pub Refusal is Shown {
 }
 
 pub fn make(edit photo: Picture, request: Request) -> Design fails Refusal {
-  proved require if request.size is some(size) { size >= least_size(request.details) }
+  proved require if request.title.fixed_size is some(size) { size >= least_size(request.details) }
 
   // Protected areas are untouched.
   claim photo.width == (old photo).width and photo.height == (old photo).height
@@ -74,7 +69,7 @@ pub fn make(edit photo: Picture, request: Request) -> Design fails Refusal {
   claim if succeeds { result.is_lightest(old photo, request.backing) }
 
   // The letters that are painted are the whole wording, in the colors that were asked for.
-  claim if succeeds { result.layout.spells(request.wording, request.details) }
+  claim if succeeds { result.layout.spells(request.title.wording, request.details) }
   claim if succeeds { result.is_stacked() and result.is_drawn_for(request) }
 
   // The title is at least half as large again as its details, and none of it is level with them.
@@ -118,12 +113,12 @@ pub fn make(edit photo: Picture, request: Request) -> Design fails Refusal {
   }
 
   // Its size and its line breaks are chosen by the rules in NOTES.md.
-  claim if succeeds and request.size is some(size) { result.layout.title_size == size }
+  claim if succeeds and request.title.fixed_size is some(size) { result.layout.title_size == size }
   claim if succeeds
-      and Wrappings(request.wording, request.details, photo.height) returns wrappings
+      and Wrappings(request.title.wording, request.details, photo.height) returns wrappings
       and busyness(old photo) returns busy {
     result.layout.is_best_of(wrappings, busy, request.room(photo.width, photo.height))
-      and (request.size is not none
+      and (request.title.fixed_size is not none
         or result.layout.is_nearly_largest(
           wrappings,
           least_size(request.details),
@@ -136,9 +131,9 @@ pub fn make(edit photo: Picture, request: Request) -> Design fails Refusal {
   claim (fails :area_outside(_, _))
     == request.protected.any(area => not area.overlaps((old photo).bounds()))
   claim if fails :no_room
-      and Wrappings(request.wording, request.details, photo.height) returns wrappings {
+      and Wrappings(request.title.wording, request.details, photo.height) returns wrappings {
     every size: FontSize {
-      if size >= (request.size else least_size(request.details)) {
+      if size >= (request.title.fixed_size else least_size(request.details)) {
         wrappings.have_no_room(size, request.room(photo.width, photo.height))
       }
     }
@@ -155,8 +150,7 @@ pub fn make(edit photo: Picture, request: Request) -> Design fails Refusal {
   }
 
   room = request.room(photo.width, photo.height)
-  chosen =
-    layout.choose(photo, room, request.wording, request.size, request.details) else fail :no_room
+  chosen = layout.choose(photo, room, request.title, request.details) else fail :no_room
   design = request.design(chosen, photo)
   design.title.drawing.paint(edit photo, design.title.shade)
   if design.details is some(details) { details.drawing.paint(edit photo, details.shade) }
@@ -172,7 +166,7 @@ pub fn make(edit photo: Picture, request: Request) -> Design fails Refusal {
 // This is only here for its claim, which compares a banner with and without its border. It only
 // fails if the one without is refused.
 pub fn border_changes_nothing_inside(photo: Picture, request: Request) -> ProofOnly<Bool> {
-  proved require if request.size is some(size) { size >= least_size(request.details) }
+  proved require if request.title.fixed_size is some(size) { size >= least_size(request.details) }
   claim if succeeds { result }
 
   var plain = copy photo, bordered = copy photo
@@ -217,21 +211,22 @@ fn Request.design(self, chosen: Layout, photo: Picture) -> Design fails Refusal 
 
   claim if fails :no_panel_for_both
       and chosen.details is some(under)
+      and @details is some(wanted)
       and stacking.title_part(chosen.title, chosen.title_size, chosen.box) returns upper
       and under.part_under(upper, chosen.box) returns lower
-      and @draw_part(upper, chosen, @ink) returns title
-      and @draw_part(lower, chosen, @detail_ink else @ink) returns details {
+      and @draw_part(upper, chosen, @title.ink) returns title
+      and @draw_part(lower, chosen, wanted.ink) returns details {
     every shade: Shade {
       not (title.reads(photo, shade) and details.reads(photo, shade))
     }
   }
 
   upper = stacking.title_part(chosen.title, chosen.title_size, chosen.box)
-  title = @draw_part(upper, chosen, @ink)
-  under = chosen.details
+  title = @draw_part(upper, chosen, @title.ink)
+  (some(under), some(wanted)) = (chosen.details, @details)
     else return Design { layout: chosen, title: shaded_alone(upper, title, photo), details: none }
   lower = under.part_under(upper, chosen.box)
-  details = @draw_part(lower, chosen, @detail_ink else @ink)
+  details = @draw_part(lower, chosen, wanted.ink)
   match @backing {
     :outline => Design {
       layout: chosen,
@@ -307,8 +302,8 @@ spec fn Request.allows(self, box: Rect, width: Int, height: Int) -> Bool {
 
 // Whether no color at all has the contrast with the title's, or none has it with the details'.
 spec fn Request.has_hopeless_color(self) -> Bool {
-  is_hopeless(@ink, @contrast)
-    or (@details is not none and is_hopeless(@detail_ink else @ink, @contrast))
+  is_hopeless(@title.ink, @contrast)
+    or (@details is some(details) and is_hopeless(details.ink, @contrast))
 }
 
 spec fn is_hopeless(ink: Rgb, contrast: Contrast) -> Bool {
@@ -398,9 +393,10 @@ spec fn Design.is_stacked(self) -> Bool {
 }
 
 spec fn Design.is_drawn_for(self, request: Request) -> Bool {
-  is_drawn(@title.part, @title.drawing, request.ink, request.contrast)
+  is_drawn(@title.part, @title.drawing, request.title.ink, request.contrast)
     and if @details is some(details) {
-      is_drawn(details.part, details.drawing, request.detail_ink else request.ink, request.contrast)
+      request.details is some(wanted)
+        and is_drawn(details.part, details.drawing, wanted.ink, request.contrast)
     }
 }
 

@@ -1,16 +1,14 @@
 import ./color { black, gray, white }
 import ./grid { Grid }
 import ./painting { Tone }
-import ./samples { noise }
+import ./samples { noise, saying }
 
-fn tea() -> Request {
+fn tea(ink: Rgb = white) -> Request {
   Request {
-    wording: Wording("Tea at 3"),
+    title: saying("Tea at 3", ink: ink),
     protected: [],
-    ink: white,
     contrast: Contrast { hundredths: 450 },
     backing: :outline,
-    size: none,
   }
 }
 
@@ -35,7 +33,7 @@ test "a banner keeps the spec's three promises" (
   kept = Rect { x: area[0], y: area[1], width: area[2], height: area[3] }
   ink = if is_white { white } else { black }
   var photo = copy original
-  design = make(edit photo, Request { ..tea(), protected: [kept], ink, contrast, backing })
+  design = make(edit photo, Request { ..tea(ink), protected: [kept], contrast, backing })
 
   var behind = List<Rgb>()
   each_letter_pixel(design.title.drawing, (x, y, letter) => {
@@ -72,7 +70,7 @@ test "on a dark photo, only the letters are painted" {
 test "the shading has the shape that was asked for, at the font's size" {
   backing = each(Backing.all)
   var photo = Grid.filled_by(90, 90, (_, _) => white)
-  box = make(edit photo, Request { ..tea(), wording: Wording("I"), backing, size: 60 }).layout.box
+  box = make(edit photo, Request { ..tea(), title: saying("I", 60), backing }).layout.box
 
   // The bar is 20 pixels into the box, and an outline at this size is 5 thick.
   middle = photo.rows[box.y + box.height / 2]
@@ -98,14 +96,14 @@ test "a headline that's drawn to a corner stops a 40th of the shorter side from 
 
 test "a lone thin mark isn't painted white on white" {
   var photo = Grid.filled_by(90, 50, (_, _) => white)
-  cedilla = Request { ..tea(), wording: Wording("¸"), size: each(12, 17) }
+  cedilla = Request { ..tea(), title: saying("¸", each(12, 17)) }
   expect make(edit photo, cedilla).title.shade.opacity == 255 - 0x76
 }
 
 test "a thin mark beside other letters doesn't vanish into a bright sill" {
   // Only the underscore is low enough to be over the sill.
   var photo = Grid.filled_by(90, 22, (_, y) => if y < 16 { black } else { white })
-  design = make(edit photo, Request { ..tea(), wording: Wording("St_Anne"), size: 14 })
+  design = make(edit photo, Request { ..tea(), title: saying("St_Anne", 14) })
   expect design.title.shade.opacity == 255 - 0x76
 }
 
@@ -117,16 +115,15 @@ test "each refusal leaves the photo as it was" {
   expect make(edit photo, Request { ..tea(), protected: [slip] }) fails :area_outside(_, _)
   expect make(edit photo, Request { ..tea(), protected: [overhanging] }) fails :no_room
   expect make(edit photo, Request {
-    ..tea(),
-    ink: gray(128),
+    ..tea(gray(128)),
     contrast: seven,
   }) fails :contrast_out_of_reach
 
   expect photo == noise(90, 50, 0)
 }
 
-fn notice(details: Str, fixed_size: FontSize? = none) -> Request {
-  Request { ..tea(), details: Details { wording: Wording(details), fixed_size } }
+fn tea_on_sunday(ink: Rgb = white, detail_ink: Rgb = white) -> Request {
+  Request { ..tea(ink), details: saying("Sunday", ink: detail_ink) }
 }
 
 // Checks that a part's solid pixels have its color, and returns the original's pixels behind them.
@@ -160,15 +157,7 @@ test "a notice keeps its promises for both parts" (
   kept = Rect { x: area[0], y: area[1], width: area[2], height: area[3] }
   contrast = Contrast { hundredths }
   inks = [gray(light), if backing is :panel { white } else { detail_ink }]
-  request = Request {
-    ..notice("Sunday"),
-    protected: [kept],
-    ink: inks[0],
-    detail_ink: inks[1],
-    contrast,
-    backing,
-  }
-
+  request = Request { ..tea_on_sunday(inks[0], inks[1]), protected: [kept], contrast, backing }
   var photo = copy original
   design = make(edit photo, request)
 
@@ -209,16 +198,15 @@ fn marked_rows(request: Request) -> List<List<Rgb>> {
 
 test "with outlines, each part looks just as it would alone" {
   (size, detail_size): (FontSize, FontSize) = each((18, 12), (72, 12), (72, 48))
-  title = Request { ..tea(), wording: Wording("Jig"), size }
-  details = Request { ..tea(), wording: Wording("Été"), size: detail_size, ink: gray(240) }
-  both = Request { ..title, details: notice("Été", detail_size).details, detail_ink: gray(240) }
-  expect marked_rows(both) == marked_rows(title) + marked_rows(details)
+  (title, details) = (saying("Jig", size), saying("Été", detail_size, gray(240)))
+  expect marked_rows(Request { ..tea(), title, details })
+    == marked_rows(Request { ..tea(), title }) + marked_rows(Request { ..tea(), title: details })
 }
 
 test "a panel is one panel over the whole box, with corners for the title's size" {
   var photo = Grid.filled_by(300, 300, (_, _) => white)
-  design = make(edit photo, Request { ..notice("Sunday", 12), backing: :panel, size: 45 })
-  box = design.layout.box
+  (title, details) = (saying("Tea at 3", 45), saying("Sunday", 12))
+  box = make(edit photo, Request { ..tea(), title, details, backing: :panel }).layout.box
   widths = photo.rows[box.y..box.bottom()].map(row => {
     (row.find_last_where(pixel => pixel == gray(0x76)) else 0) + 1 - (row.find(gray(0x76)) else 0)
   })
@@ -229,15 +217,11 @@ test "a panel is one panel over the whole box, with corners for the title's size
 
 test "a refusal for the details' sake leaves the photo as it was" {
   var photo = noise(140, 70, 0)
-  seven = Request { ..notice("Sunday"), contrast: Contrast { hundredths: 700 } }
-  either = Request { ..seven, backing: each(Backing.all) }
-  expect make(edit photo, Request { ..either, detail_ink: gray(128) }) fails :contrast_out_of_reach
-  expect make(edit photo, Request {
-    ..seven,
-    detail_ink: black,
-    backing: :panel,
-  }) fails :no_panel_for_both
-
+  contrast = Contrast { hundredths: 700 }
+  in_gray = Request { ..tea_on_sunday(white, gray(128)), contrast, backing: each(Backing.all) }
+  in_black = Request { ..tea_on_sunday(white, black), contrast, backing: :panel }
+  expect make(edit photo, in_gray) fails :contrast_out_of_reach
+  expect make(edit photo, in_black) fails :no_panel_for_both
   expect photo == noise(140, 70, 0)
 }
 
@@ -252,7 +236,7 @@ test "a panel's refusal suggests an outline just if an outline would work" (
   inks: [Rgb; 2],
   contrast: Contrast,
 ) {
-  outlined = Request { ..notice("Sunday"), ink: inks[0], detail_ink: inks[1], contrast }
+  outlined = Request { ..tea_on_sunday(inks[0], inks[1]), contrast }
   paneled = Request { ..outlined, backing: :panel }
   match refusal_of(paneled) {
     none | some(:no_panel_for_both) => expect refusal_of(outlined) is none
@@ -291,7 +275,7 @@ test "a border changes only the unprotected pixels at the edges, and none of the
 
 test "a border fills a margin of one pixel, and covers none of a panel that fills the rest" {
   (width, height) = lettering.Block(["I"]).extent(60)
-  request = Request { ..tea(), wording: Wording("I"), backing: :panel, size: 60, border: black }
+  request = Request { ..tea(), title: saying("I", 60), backing: :panel, border: black }
   var photo = Grid.filled_by(width + 2, height + 2, (_, _) => white)
   expect make(edit photo, request).layout.box == Rect { x: 1, y: 1, width, height }
 

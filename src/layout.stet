@@ -4,7 +4,7 @@ part proofs/layout
 import ./grid { Length, Picture, Rect }
 import ./lettering { Block, FontSize, min_size }
 import ./placement { Room }
-import ./stacking { DetailBlock, Details, box_height, box_width, least_size }
+import ./stacking { DetailBlock, PartRequest, box_height, box_width, least_size }
 import ./summed_area { SummedArea }
 import ./wording { Wording }
 
@@ -55,11 +55,11 @@ spec fn Layout.has_widest_details(self, wrappings: Wrappings, room: Room) -> Boo
 }
 
 // Whether it has all of the title's words and all of the details', each in order.
-pub spec fn Layout.spells(self, title: Wording, details: Details?) -> Bool {
+pub spec fn Layout.spells(self, title: Wording, details: PartRequest?) -> Bool {
   title.is_spelled_by(@title.lines) and is_wrapping_of(@details, details)
 }
 
-spec fn is_wrapping_of(wrapped: DetailBlock?, details: Details?) -> Bool {
+spec fn is_wrapping_of(wrapped: DetailBlock?, details: PartRequest?) -> Bool {
   wanted = details else return wrapped is none
   wrapped is some(under)
     and wanted.wording.is_spelled_by(under.block.lines)
@@ -117,7 +117,11 @@ pub spec fn Layout.is_nearly_largest(
   }
 }
 
-pub fn Wrappings.new(title: Wording, details: read Details?, photo_height: Length) -> Wrappings {
+pub fn Wrappings.new(
+  title: Wording,
+  details: read PartRequest?,
+  photo_height: Length,
+) -> Wrappings {
   claim every block in result.titles { title.is_spelled_by(block.lines) }
   claim every wrapped in result.details { is_wrapping_of(wrapped, details) }
 
@@ -143,36 +147,37 @@ fn blocks_for(wording: Wording, photo_height: Length) -> List<Block> {
 pub fn choose(
   photo: Picture,
   room: Room,
-  wording: Wording,
-  fixed_size: FontSize?,
-  details: read Details? = none,
+  title: PartRequest,
+  details: read PartRequest? = none,
 ) -> Layout? {
-  proved require if fixed_size is some(size) { size >= least_size(details) }
-  claim if result is some(layout) { layout.fits(room) and layout.spells(wording, details) }
-  claim if result is some(layout) and fixed_size is some(size) { layout.title_size == size }
+  proved require if title.fixed_size is some(size) { size >= least_size(details) }
+  claim if result is some(layout) { layout.fits(room) and layout.spells(title.wording, details) }
+  claim if result is some(layout) and title.fixed_size is some(size) { layout.title_size == size }
   claim if placement.busyness(photo) returns busy
-      and Wrappings(wording, details, photo.height) returns wrappings {
+      and Wrappings(title.wording, details, photo.height) returns wrappings {
     match result {
       some(layout) => layout.is_best_of(wrappings, busy, room)
       none => every size: FontSize {
-        if size >= (fixed_size else least_size(details)) { wrappings.have_no_room(size, room) }
+        if size >= (title.fixed_size else least_size(details)) {
+          wrappings.have_no_room(size, room)
+        }
       }
     }
   }
 
   claim if result is some(layout)
-      and fixed_size is none
-      and Wrappings(wording, details, photo.height) returns wrappings {
+      and title.fixed_size is none
+      and Wrappings(title.wording, details, photo.height) returns wrappings {
     layout.is_nearly_largest(wrappings, least_size(details), min(photo.width, photo.height), room)
   }
 
   busy = placement.busyness(photo)
-  wrappings = Wrappings(wording, details, photo.height)
+  wrappings = Wrappings(title.wording, details, photo.height)
   least = try FontSize.of(least_size(details))
-  var size = fixed_size else max(min(photo.width, photo.height) / 10, least)
+  var size = title.fixed_size else max(min(photo.width, photo.height) / 10, least)
   loop {
     // No size that's over a step larger has room.
-    invariant if fixed_size is none {
+    invariant if title.fixed_size is none {
       every larger: FontSize {
         if larger <= min(photo.width, photo.height) / 10 and larger * 9 / 10 > size {
           wrappings.have_no_room(larger, room)
@@ -189,7 +194,7 @@ pub fn choose(
       no_room_when_larger(wrappings, size, room)
     }
 
-    if found is not none or fixed_size is not none or size == least { return found }
+    if found is not none or title.fixed_size is not none or size == least { return found }
     size = max(size * 9 / 10, least)
   }
 }

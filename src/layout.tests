@@ -1,11 +1,11 @@
 import ./color { gray }
 import ./grid { Grid }
-import ./samples { noise }
+import ./samples { noise, saying }
 
 fn flat() -> Picture { Grid.filled_by(240, 200, (_, _) => gray(50)) }
 
 fn lay_out(photo: Picture, text: Str, size: FontSize?, protected: List<Rect> = []) -> Layout? {
-  choose(photo, Room { frame: photo.bounds(), protected }, Wording(text), size)
+  choose(photo, Room { frame: photo.bounds(), protected }, saying(text, size))
 }
 
 test "where all is calm, the wording takes as few lines as it can" {
@@ -79,8 +79,8 @@ test "it agrees with a plain version" (words: [Word; 4], strengths: [Tenth; 9], 
   photo = Grid.filled_by(180, 150, (x, y) => gray(u8((x + y) % 2 * strengths[y / 50 * 3 + x / 60])))
   area = Rect { x: 18 * kept[0], y: 15 * kept[1], width: 90, height: 120 }
   room = Room { frame: photo.bounds(), protected: [area] }
-  wording = Wording(words.map(word => word.name).join(" "))
-  expect choose(photo, room, wording, none) == plain_layout(photo, room, wording)
+  title = saying(words.map(word => word.name).join(" "))
+  expect choose(photo, room, title) == plain_layout(photo, room, title.wording)
 }
 
 test "it shrinks to get past a protected area, unless its size is fixed" {
@@ -129,10 +129,7 @@ fn lay_out_notice(
   protected: List<Rect> = [],
 ) -> Layout? {
   room = Room { frame: photo.bounds(), protected }
-  choose(photo, room, Wording(title), size, Details {
-    wording: Wording(details),
-    fixed_size: detail_size,
-  })
+  choose(photo, room, saying(title, size), saying(details, detail_size))
 }
 
 fn right_of(x: Length) -> List<Rect> { [Rect { x, y: 0, width: 400, height: 400 }] }
@@ -185,7 +182,7 @@ fn plain_ink(block: Block, size: FontSize) -> (Int, Int) {
 }
 
 // The rules in NOTES.md for a title with details.
-fn plain_notice(photo: Picture, room: Room, title: Wording, details: Details) -> Layout? {
+fn plain_notice(photo: Picture, room: Room, title: Wording, details: PartRequest) -> Layout? {
   busy = placement.busyness(photo)
   least = if details.fixed_size is some(size) { (3 * size + 1) / 2 } else { 18 }
   var sizes: List<FontSize> = [max(min(photo.width, photo.height) / 10, least)]
@@ -228,7 +225,7 @@ test "with details, it agrees with a plain version" (
     Grid.filled_by(300, 270, (x, y) => gray(u8((x + y) % 2 * strengths[y / 90 * 3 + x / 100])))
   area = Rect { x: 30 * kept[0], y: 27 * kept[1], width: 150, height: 200 }
   room = Room { frame: photo.bounds(), protected: [area] }
-  title = Wording(words[..4].map(word => word.name).join(" "))
-  details = Details { wording: Wording(words[4..].map(word => word.name).join(" ")), fixed_size }
-  expect choose(photo, room, title, none, details) == plain_notice(photo, room, title, details)
+  title = saying(words[..4].map(word => word.name).join(" "))
+  details = saying(words[4..].map(word => word.name).join(" "), fixed_size)
+  expect choose(photo, room, title, details) == plain_notice(photo, room, title.wording, details)
 }

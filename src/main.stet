@@ -9,7 +9,7 @@ import ./grid { Rect }
 import ./lettering { FontSize }
 import ./painting { Shade }
 import ./slips { Slip }
-import ./stacking { Details, least_title_size }
+import ./stacking { PartRequest, least_title_size }
 import ./stencil { Backing }
 import ./wording { Wording }
 
@@ -104,14 +104,11 @@ fn write_banner(options: Options, format: Lossless) -> Design {
   claim before banner.make(_, request) {
     Wording(options.lines.join("\n")) returns wording
       and request == Request {
-        wording,
+        title: PartRequest { wording, ink: options.color, fixed_size: options.size },
+        details: request.details,
         protected: options.keep,
-        ink: options.color,
         contrast: options.contrast,
         backing: options.shading,
-        size: options.size,
-        details: request.details,
-        detail_ink: options.detail_color,
         border: options.border,
       }
   }
@@ -120,26 +117,32 @@ fn write_banner(options: Options, format: Lossless) -> Design {
     match request.details {
       none => options.details.is_empty()
       some(details) => Wording(options.details.join("\n"), :details) returns wording
-        and details == Details { wording, fixed_size: options.detail_size }
+        and details == PartRequest {
+          wording,
+          ink: options.detail_color else options.color,
+          fixed_size: options.detail_size,
+        }
     }
   }
 
   request = Request {
-    wording: Wording(options.lines.join("\n")),
-    protected: options.keep,
-    ink: options.color,
-    contrast: options.contrast,
-    backing: options.shading,
-    size: options.size,
+    title: PartRequest {
+      wording: Wording(options.lines.join("\n")),
+      ink: options.color,
+      fixed_size: options.size,
+    },
     details: if options.details.is_empty() {
       none
     } else {
-      Details {
+      PartRequest {
         wording: Wording(options.details.join("\n"), :details),
+        ink: options.detail_color else options.color,
         fixed_size: options.detail_size,
       }
     },
-    detail_ink: options.detail_color,
+    protected: options.keep,
+    contrast: options.contrast,
+    backing: options.shading,
     border: options.border,
   }
 

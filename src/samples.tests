@@ -1,7 +1,10 @@
-// Pictures for the tests of other modules.
+// Pictures and wording for the tests of other modules.
 import random
-import ./color { Rgb }
+import ./color { Rgb, white }
 import ./grid { Grid, Length, Picture }
+import ./lettering { FontSize }
+import ./stacking { PartRequest }
+import ./wording { Wording }
 
 pub type Side = Int where 1 <= it <= 12
 
@@ -14,4 +17,8 @@ pub fn noise(width: Length, height: Length, seed: u8, low: u8 = 0, high: u8 = 25
   }))
 
   Grid.of_rows(width, rows)
+}
+
+pub fn saying(text: Str, fixed_size: FontSize? = none, ink: Rgb = white) -> PartRequest {
+  PartRequest { wording: Wording(text), ink, fixed_size }
 }

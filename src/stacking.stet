@@ -1,14 +1,15 @@
 // How details go under a title: the sizes of both, the box that holds them, and where
 // each is drawn in it.
+import ./color { Rgb }
 import ./grid { Grid, Mask, Rect }
 import ./lettering { Block, FontSize, min_size, padding }
 import ./stencil { Stencil, has_no_faint_mark }
 import ./wording { Wording }
 
-// With no fixed size, they follow the title's.
-pub data Details { wording: Wording, fixed_size: FontSize? }
+// What's asked for in one part of the headline, which is the title or its details.
+pub data PartRequest { wording: Wording, ink: Rgb, fixed_size: FontSize? = none }
 
-// One wrapping of some details.
+// One wrapping of some details. With no fixed size, they follow the title's.
 pub data DetailBlock { block: Block, fixed_size: FontSize? }
 
 // Returns the least size of a title that has details. It can be too large for a font.
@@ -19,7 +20,7 @@ pub fn least_title_size(detail_size: FontSize?) -> Int {
 }
 
 // The same, for a title that may have none.
-pub fn least_size(details: read Details?) -> Int {
+pub fn least_size(details: read PartRequest?) -> Int {
   // The claims on size and on room rest on this, so a slip below mustn't change it.
   claim result == if details is some(wanted) { least_title_size(wanted.fixed_size) } else { 12 }
 
