@@ -1,9 +1,10 @@
 // Turns a photo into a banner.
+import ./border { Border }
 import ./color { Contrast, Rgb }
 import ./grid { Length, Picture, Rect }
 import ./layout { Layout, Wrappings }
 import ./lettering { FontSize }
-import ./painting { Border, Drawing, Shade }
+import ./painting { Drawing, Shade }
 import ./placement { Room, busyness, busyness_in }
 import ./stacking { Part, PartRequest, box_height, box_width, least_size }
 import ./stencil { Backing, has_no_faint_mark }
@@ -18,13 +19,7 @@ pub data Request {
 }
 
 // What was painted.
-pub data Design {
-  layout: Layout,
-  title: Shaded,
-  details: Shaded?,
-  border: Border? = none,
-  has_border_gap: Bool = false,
-}
+pub data Design { layout: Layout, title: Shaded, details: Shaded?, border: Border? = none }
 
 pub data Shaded { part: Part, drawing: Drawing, shade: Shade }
 
@@ -87,7 +82,7 @@ pub fn make(edit photo: Picture, request: Request) -> Design fails Refusal {
 
   // A gap is reported just if a pixel of the border is protected.
   claim if succeeds and result.border is some(border) {
-    result.has_border_gap == any y in 0..photo.height {
+    border.has_gap == any y in 0..photo.height {
       any x in 0..photo.width {
         border.covers(x, y, photo) and request.protected.any(area => area.contains(x, y))
       }
@@ -158,9 +153,8 @@ pub fn make(edit photo: Picture, request: Request) -> Design fails Refusal {
 
   // The border comes last, so that it plays no part in choosing the place or the shade.
   border_color = request.border else return design
-  border = Border { color: border_color, width: margin(photo.width, photo.height).ceil_div(2) }
-  border.paint(edit photo, request.protected)
-  Design { ..design, border, has_border_gap: border.has_gap(photo, request.protected) }
+  inset = margin(photo.width, photo.height)
+  Design { ..design, border: border.paint(edit photo, border_color, inset, request.protected) }
 }
 
 // This is only here for its claim, which compares a banner with and without its border. It only
@@ -173,13 +167,12 @@ pub fn border_changes_nothing_inside(photo: Picture, request: Request) -> ProofO
   without = make(edit plain, Request { ..request, border: none })
   design = make(edit bordered, request) catch _ { return proof_only(false) }
   proof_only(
-    design == Design { ..without, border: design.border, has_border_gap: design.has_border_gap }
-      and every y in 0..photo.height {
-        every x in 0..photo.width {
-          (design.border is some(border) and border.covers(x, y, photo))
-            or bordered.rows[y][x] == plain.rows[y][x]
-        }
+    design == Design { ..without, border: design.border } and every y in 0..photo.height {
+      every x in 0..photo.width {
+        (design.border is some(border) and border.covers(x, y, photo))
+          or bordered.rows[y][x] == plain.rows[y][x]
       }
+    }
   )
 }
 

@@ -262,8 +262,8 @@ test "a border changes only the unprotected pixels at the edges, and none of the
   design = make(edit bordered, Request { ..request, border: paint })
 
   width = [0, 1, 1, 2, 2][height / 40]
-  has_border_gap = kept.x < width or kept.y < width
-  expect design == Design { ..without, border: Border { color: paint, width }, has_border_gap }
+  has_gap = kept.x < width or kept.y < width
+  expect design == Design { ..without, border: Border { color: paint, width, has_gap } }
   for y, row in bordered.rows {
     for x, pixel in row {
       is_at_edge = x < width or y < width or x >= 170 - width or y >= height - width

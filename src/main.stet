@@ -79,7 +79,7 @@ fn main() -> u8 {
   }
 
   if design.border is some(border) {
-    gap = if design.has_border_gap { ", with a gap at a protected area" } else { "" }
+    gap = if border.has_gap { ", with a gap at a protected area" } else { "" }
     Console.print("border at width {border.width}{gap}")
   }
 

@@ -1,5 +1,5 @@
-// Chooses the lightest shading for a placed headline, and paints it and any border. No other code
-// changes a photo.
+// Chooses the lightest shading for a title or its details, and paints them. Only this and
+// border.stet change a photo.
 import ./color { Contrast, Rgb, black, mix, white }
 import ./grid { Length, Picture, Rect }
 import ./stencil { Cover, Stencil }
@@ -14,7 +14,7 @@ pub fn Shade.over(self, pixel: Rgb) -> Rgb {
   mix(pixel, if @tone is :dark { black } else { white }, @opacity)
 }
 
-// A title or its details, as a stencil with its top left corner at x and y.
+// One part of the headline, as a stencil with its top left corner at x and y.
 pub data Drawing { stencil: Stencil, x: Length, y: Length, ink: Rgb, contrast: Contrast }
 
 pub fn Drawing.box(self) -> Rect {
@@ -197,86 +197,4 @@ fn painted(pixel: Rgb, cover: Cover, shade: Shade, ink: Rgb) -> Rgb {
 
   behind = mix(pixel, shade.over(pixel), cover.backing)
   mix(behind, ink, cover.letter)
-}
-
-// A band of one color over a photo's outermost pixels.
-pub data Border { color: Rgb, width: Length }
-
-pub spec fn Border.covers(self, x: Int, y: Int, photo: Picture) -> Bool {
-  min(min(x, photo.width - 1 - x), min(y, photo.height - 1 - y)) < @width
-}
-
-// The border has a gap wherever a protected area reaches it.
-pub fn Border.paint(self, edit photo: Picture, protected: [Rect]) {
-  require @width <= photo.width, @width <= photo.height
-  claim is_filled(photo, old photo, @color, protected, (x, y) => @covers(x, y, old photo))
-
-  (top, left, bottom, right) = @strips(photo)
-  fill(edit photo, top, @color, protected)
-  fill(edit photo, left, @color, protected)
-  fill(edit photo, bottom, @color, protected)
-  fill(edit photo, right, @color, protected)
-}
-
-// Whether painting the border leaves out any of its pixels.
-pub fn Border.has_gap(self, photo: Picture, protected: [Rect]) -> Bool {
-  require @width <= photo.width, @width <= photo.height
-  claim result == any y in 0..photo.height {
-    any x in 0..photo.width {
-      @covers(x, y, photo) and protected.any(area => area.contains(x, y))
-    }
-  }
-
-  (top, left, bottom, right) = @strips(photo)
-  protected.any(
-    area => area.overlaps(top)
-      or area.overlaps(left)
-      or area.overlaps(bottom)
-      or area.overlaps(right)
-  )
-}
-
-// Returns the border's top, left, bottom and right sides, which overlap at the corners.
-fn Border.strips(self, photo: Picture) -> (Rect, Rect, Rect, Rect) {
-  require @width <= photo.width, @width <= photo.height
-
-  top = Rect { ..photo.bounds(), height: @width }
-  left = Rect { ..photo.bounds(), width: @width }
-  (top, left, Rect { ..top, y: photo.height - @width }, Rect { ..left, x: photo.width - @width })
-}
-
-fn fill(edit photo: Picture, strip: Rect, paint: Rgb, protected: [Rect]) {
-  require strip.right() <= photo.width, strip.bottom() <= photo.height
-  claim is_filled(photo, old photo, paint, protected, (x, y) => strip.contains(x, y))
-
-  in_the_way = protected.filter(area => area.overlaps(strip))
-  for y in strip.y..strip.bottom() {
-    for x in strip.x..strip.right() {
-      invariant is_filled(photo, old photo, paint, protected, (column, row) => {
-        strip.contains(column, row) and (row < y or (row == y and column < x))
-      })
-
-      if not in_the_way.any(area => area.contains(x, y)) { photo.set(x, y, paint) }
-    }
-  }
-}
-
-// Whether `banner` is `photo` with the paint on a shape's unprotected pixels, and no other change.
-spec fn is_filled(
-  banner: Picture,
-  photo: Picture,
-  paint: Rgb,
-  protected: [Rect],
-  is_in_shape: fn(Int, Int) -> Bool,
-) -> Bool {
-  banner.width == photo.width and banner.height == photo.height and every y in 0..photo.height {
-    every x in 0..photo.width {
-      banner.rows[y][x]
-        == if is_in_shape(x, y) and not protected.any(area => area.contains(x, y)) {
-          paint
-        } else {
-          photo.rows[y][x]
-        }
-    }
-  }
 }
