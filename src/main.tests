@@ -4,6 +4,7 @@ import server/scenarios { CommandResult, check_all_or_nothing, read_file_bytes, 
 import ./color { gray }
 import ./formats/ppm
 import ./grid { Grid, Length, Picture }
+import ./refusal { Refusal }
 
 fn flat(level: u8) -> Picture { Grid.filled_by(80, 60, (_, _) => gray(level)) }
 
@@ -91,8 +92,8 @@ test "a refusal says why, and writes nothing" with scenarios {
     ("snow.ppm ' '", "the title is blank"),
     ("snow.ppm Tea ☕", "the font has no '☕' (U+2615), in the word '☕'"),
     ("snow.ppm Tea -k 0,60,9,9", "the protected area 0,60,9,9 covers none of the 80x60 photo"),
-    ("snow.ppm Tea --size 50", "{banner.Refusal.no_room}"),
-    ("snow.ppm Tea --color 808080 --contrast 7", "{banner.Refusal.contrast_out_of_reach}"),
+    ("snow.ppm Tea --size 50", "{Refusal.no_room}"),
+    ("snow.ppm Tea --color 808080 --contrast 7", "{Refusal.contrast_out_of_reach}"),
   )
   with_photos(() => {
     expect run_command("{arguments} -o out.ppm")
@@ -246,16 +247,16 @@ test "a notice that's refused says why, and writes nothing" with scenarios {
     ("Tea -d ' '", "the details are blank"),
     ("' ' -d Sunday", "the title is blank"),
     ("Tea -d ☕", "the font has no '☕' (U+2615), in the word '☕'"),
-    ("Tea -d Sunday -k 0,48,200,62", "{banner.Refusal.no_room}"),
-    ("Tea -d Sunday --detail-size 2147483647", "{banner.Refusal.no_room}"),
-    ("Tea -d Sunday --detail-color 808080 --contrast 7", "{banner.Refusal.contrast_out_of_reach}"),
+    ("Tea -d Sunday -k 0,48,200,62", "{Refusal.no_room}"),
+    ("Tea -d Sunday --detail-size 2147483647", "{Refusal.no_room}"),
+    ("Tea -d Sunday --detail-color 808080 --contrast 7", "{Refusal.contrast_out_of_reach}"),
     (
       "Fête -d 'Sat 3 May' --detail-color 777777 --contrast 7 --shading panel",
-      "{banner.Refusal.contrast_out_of_reach}",
+      "{Refusal.contrast_out_of_reach}",
     ),
     (
       "Fête -d 'Sat 3 May' --color 777777 --detail-color white --contrast 7 --shading panel",
-      "{banner.Refusal.contrast_out_of_reach}",
+      "{Refusal.contrast_out_of_reach}",
     ),
     (
       "Fête -d 'Sat 3 May' --detail-color black --contrast 7 --shading panel",
@@ -364,7 +365,7 @@ test "a run with a border that's refused says why, and writes nothing" with scen
     (
       "-d 'Sat 3 May' --color 777777 --detail-color white --contrast 7 --shading panel --border black",
       1,
-      "{banner.Refusal.contrast_out_of_reach}",
+      "{Refusal.contrast_out_of_reach}",
     ),
   )
   with_photos(() => {
