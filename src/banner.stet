@@ -24,7 +24,7 @@ pub data Request {
 // What was painted.
 pub data Design { layout: Layout, title: Shaded, details: Shaded?, border: Border? = none }
 
-pub data Shaded { part: Part, drawing: Drawing, shade: Shade }
+pub data Shaded { part: Part, drawing: Drawing, shade: Shade = painting.no_shade }
 
 pub fn make(edit photo: Picture, request: Request) -> Design fails Refusal {
   proved require if request.title.fixed_size is some(size) { size >= least_size(request.details) }
@@ -121,6 +121,14 @@ pub fn make(edit photo: Picture, request: Request) -> Design fails Refusal {
     request.backing is :panel and request.details is not none and not request.has_hopeless_color()
   }
 
+  // A panel is only refused if no shade would serve both parts in the place that was chosen.
+  claim if fails :no_panel_for_both
+      and request.room(photo.width, photo.height) returns room
+      and layout.choose(old photo, room, request.title, request.details) returns some(chosen)
+      and request.draw(chosen) returns drawn {
+    drawn.has_no_shared_shade(old photo)
+  }
+
   // Such an area is a slip, and whatever it was meant for would be left unprotected.
   if request.protected.first_where(area => not area.overlaps(photo.bounds())) is some(area) {
     fail :area_outside(area, photo.bounds())
@@ -128,10 +136,9 @@ pub fn make(edit photo: Picture, request: Request) -> Design fails Refusal {
 
   room = request.room(photo.width, photo.height)
   chosen = layout.choose(photo, room, request.title, request.details) else fail :no_room
-  design = request.design(chosen, photo)
-  design.title.drawing.paint(edit photo, design.title.shade)
-  if design.details is some(details) { details.drawing.paint(edit photo, details.shade) }
-  prove design.is_painted(photo, old photo, request.protected)
+  var design = request.draw(chosen)
+  design.choose_shades(request.backing, photo)
+  design.paint_headline(edit photo)
 
   // The border comes last, so that it plays no part in choosing the place or the shade.
   border_color = request.border else return design
@@ -139,8 +146,8 @@ pub fn make(edit photo: Picture, request: Request) -> Design fails Refusal {
   Design { ..design, border: border.paint(edit photo, border_color, inset, request.protected) }
 }
 
-// Draws each part of the layout, and chooses its shade.
-fn Request.design(self, chosen: Layout, photo: Picture) -> Design fails Refusal {
+// Draws each part of the layout, with no shading yet.
+fn Request.draw(self, chosen: Layout) -> Design {
   proved require chosen.box.width == box_width(chosen.title, chosen.details, chosen.title_size)
   proved require chosen.box.height == box_height(chosen.title, chosen.details, chosen.title_size)
   proved require (chosen.details is none) == (@details is none)
@@ -148,60 +155,19 @@ fn Request.design(self, chosen: Layout, photo: Picture) -> Design fails Refusal 
     under.size_under(chosen.title_size) <= chosen.title_size
   }
 
-  claim if succeeds {
-    result.layout == chosen
-      and result.is_stacked()
-      and result.is_drawn_for(self)
-      and result.border is none
-  }
-
-  claim if succeeds { result.reads(photo) and result.is_lightest(photo, @backing) }
-  claim not fails :area_outside(_, _) and not fails :no_room
-  claim if fails :contrast_out_of_reach { @has_hopeless_color() }
-
-  // A panel is only refused if no shade would serve both parts in this place, though each color
-  // could have the contrast alone.
-  claim if fails :no_panel_for_both {
-    @backing is :panel and @details is not none and not @has_hopeless_color()
-  }
-
-  claim if fails :no_panel_for_both
-      and chosen.details is some(under)
-      and @details is some(wanted)
-      and stacking.title_part(chosen.title, chosen.title_size, chosen.box) returns upper
-      and under.part_under(upper, chosen.box) returns lower
-      and @draw_part(upper, chosen, @title.ink) returns title
-      and @draw_part(lower, chosen, wanted.ink) returns details {
-    every shade: Shade {
-      not (title.reads(photo, shade) and details.reads(photo, shade))
-    }
-  }
+  claim result.layout == chosen and result.border is none
+  claim result.is_stacked() and result.is_drawn_for(self)
 
   upper = stacking.title_part(chosen.title, chosen.title_size, chosen.box)
-  title = @draw_part(upper, chosen, @title.ink)
-  (some(under), some(wanted)) = (chosen.details, @details)
-    else return Design { layout: chosen, title: shaded_alone(upper, title, photo), details: none }
-  lower = under.part_under(upper, chosen.box)
-  details = @draw_part(lower, chosen, wanted.ink)
-  match @backing {
-    :outline => Design {
-      layout: chosen,
-      title: shaded_alone(upper, title, photo),
-      details: shaded_alone(lower, details, photo),
-    }
-    :panel => {
-      shade = painting.lightest_shade([title, details], photo) else {
-        is_each_in_reach = @contrast.is_in_reach(title.ink) and @contrast.is_in_reach(details.ink)
-        fail if is_each_in_reach { :no_panel_for_both } else { :contrast_out_of_reach }
-      }
-
-      Design {
-        layout: chosen,
-        title: Shaded { part: upper, drawing: title, shade },
-        details: Shaded { part: lower, drawing: details, shade },
-      }
-    }
+  title = Shaded { part: upper, drawing: @draw_part(upper, chosen, @title.ink) }
+  details: Shaded? = if chosen.details is some(under) and @details is some(wanted) {
+    lower = under.part_under(upper, chosen.box)
+    Shaded { part: lower, drawing: @draw_part(lower, chosen, wanted.ink) }
+  } else {
+    none
   }
+
+  Design { layout: chosen, title, details }
 }
 
 fn Request.draw_part(self, part: Part, chosen: Layout, ink: Rgb) -> Drawing {
@@ -224,19 +190,41 @@ fn Request.draw_part(self, part: Part, chosen: Layout, ink: Rgb) -> Drawing {
   Drawing { stencil, x: part.band.x, y: part.band.y, ink, contrast: @contrast }
 }
 
-fn shaded_alone(take part: Part, take drawing: Drawing, photo: Picture) -> Shaded fails Refusal {
-  claim if succeeds { result.part == old part and result.drawing == old drawing }
-  claim if succeeds {
-    result.drawing.reads(photo, result.shade) and result.is_lightest(photo)
-  }
+// Two parts on one panel share a shade. Otherwise each has its own.
+fn Design.choose_shades(edit self, backing: Backing, photo: Picture) fails Refusal {
+  claim if succeeds { @reads(photo) and @is_lightest(photo, backing) }
+  claim if fails :no_panel_for_both { backing is :panel and (old self).has_no_shared_shade(photo) }
 
-  claim if fails {
-    (fails :contrast_out_of_reach) and is_hopeless((old drawing).ink, (old drawing).contrast)
+  if backing is :panel and edit @details is some(details) {
+    @title.shade = shade_for([@title.drawing, details.drawing], photo)
+    details.shade = @title.shade
+  } else {
+    @title.shade = shade_for([@title.drawing], photo)
+    if edit @details is some(details) { details.shade = shade_for([details.drawing], photo) }
   }
+}
 
-  proof painting.some_shade_serves(drawing, photo)
-  shade = painting.lightest_shade([drawing], photo) else fail :contrast_out_of_reach
-  Shaded { part, drawing, shade }
+// Returns the lightest shade that serves all of the drawings.
+fn shade_for(drawings: [Drawing], photo: Picture) -> Shade fails Refusal {
+  proved require drawings.size > 0
+
+  // One drawing whose color can have the contrast always has a shade.
+  claim if fails :no_panel_for_both { drawings.size > 1 }
+
+  proof painting.some_shade_serves(drawings[0], photo)
+  painting.lightest_shade(drawings, photo) else {
+    is_each_in_reach = drawings.all(drawing => drawing.contrast.is_in_reach(drawing.ink))
+    fail if is_each_in_reach { :no_panel_for_both } else { :contrast_out_of_reach }
+  }
+}
+
+fn Design.paint_headline(self, edit photo: Picture) {
+  proved require @border is none
+  proved require if @details is some(details) { @title.drawing.box().bottom() <= details.drawing.y }
+  claim @is_painted(photo, old photo, [])
+
+  @title.drawing.paint(edit photo, @title.shade)
+  if @details is some(details) { details.drawing.paint(edit photo, details.shade) }
 }
 
 // The calmest place is often a corner, where a headline would look cramped without a margin.

@@ -55,6 +55,13 @@ spec fn Design.reads(self, photo: Picture) -> Bool {
     and if @details is some(details) { details.drawing.reads(photo, details.shade) }
 }
 
+// Whether it has two parts, and no one shade gives them both their contrast.
+spec fn Design.has_no_shared_shade(self, photo: Picture) -> Bool {
+  @details is some(details) and every shade: Shade {
+    not (@title.drawing.reads(photo, shade) and details.drawing.reads(photo, shade))
+  }
+}
+
 // Whether each outline would fail its own part if it were lighter, or the one panel would fail
 // either.
 spec fn Design.is_lightest(self, photo: Picture, backing: Backing) -> Bool {

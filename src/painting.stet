@@ -9,6 +9,8 @@ pub type Tone = dark | pale
 // Black or white, laid over the photo. With an opacity of 0 there's no shading.
 pub data Shade { tone: Tone, opacity: u8 }
 
+pub const no_shade = Shade { tone: :dark, opacity: 0 }
+
 // Returns a pixel as it looks under the full shade.
 pub fn Shade.over(self, pixel: Rgb) -> Rgb {
   mix(pixel, if @tone is :dark { black } else { white }, @opacity)
