@@ -12,6 +12,9 @@ fn wall(width: Length = 200, height: Length = 110) -> Picture {
   Grid.filled_by(width, height, (_, y) => gray(if y < 50 { 126 } else { 40 }))
 }
 
+// This one's border is 2 pixels wide.
+fn narrow_wall() -> Picture { wall(160, 120) }
+
 fn with_photos(scene: fn()) {
   scenarios.run(main, autostart: false, files: [("notes.txt", "hello")], () => {
     scenarios.write_file("snow.ppm", ppm.encode(flat(255)))
@@ -19,6 +22,22 @@ fn with_photos(scene: fn()) {
     scenarios.write_file("wall.ppm", ppm.encode(wall()))
     scene()
   })
+}
+
+// Runs a scene with just this picture, as photo.ppm.
+fn with_photo(photo: Picture, scene: fn()) {
+  scenarios.run(main, autostart: false, () => {
+    scenarios.write_file("photo.ppm", ppm.encode(photo))
+    scene()
+  })
+}
+
+// Checks that a run exits with this code, and prints and writes nothing. Returns its message.
+fn refused(arguments: Str, exit_code: Int) -> Text {
+  ran = run_command(arguments)
+  expect ran.exit_code == exit_code and ran.stdout == ""
+  expect read_file_bytes("out.png") is none and read_file_bytes("out.ppm") is none
+  ran.stderr
 }
 
 fn saved(name: Str) -> Picture { picture_file.decode(read_file_bytes(name) else []) }
@@ -96,23 +115,20 @@ test "a refusal says why, and writes nothing" with scenarios {
     ("snow.ppm Tea --color 808080 --contrast 7", "{Refusal.contrast_out_of_reach}"),
   )
   with_photos(() => {
-    expect run_command("{arguments} -o out.ppm")
-      == CommandResult { exit_code: 1, stderr: "banner: {message}\n" }
-    expect read_file_bytes("out.ppm") is none
+    expect refused("{arguments} -o out.ppm", 1) == "banner: {message}\n"
   })
 }
 
 test "a wrong option exits with 2" with scenarios {
   option = each("-o out.jpg", "-o ppm", "--size 11", "--contrast 22", "--color red", "-k 1,2,3")
   with_photos(() => {
-    expect run_command("snow.ppm Tea -o out.ppm {option}").exit_code == 2
+    expect refused("snow.ppm Tea -o out.ppm {option}", 2).starts_with("banner: ")
   })
 }
 
 test "the photo is never overwritten" with scenarios {
   with_photos(() => {
-    expect run_command("snow.ppm Tea -o ./snow.ppm")
-      == CommandResult { exit_code: 1, stderr: "banner: {WouldOverwrite {}}\n" }
+    expect refused("snow.ppm Tea -o ./snow.ppm", 1) == "banner: {WouldOverwrite {}}\n"
     expect saved("snow.ppm") == flat(255)
   })
 }
@@ -125,7 +141,7 @@ test "whatever fails, last week's banner or the new one is left" with scenarios 
 }
 
 // Makes a banner of the wall, and checks what's printed and that nothing changes outside the box.
-fn notice(arguments: Str, printed: Str) -> Picture {
+fn wall_banner(arguments: Str, printed: Str) -> Picture {
   expect run_command("wall.ppm {arguments} -o out.png") == CommandResult { stdout: printed }
   box = Rect.read(printed.words().list()[3].trim_suffix(",")) else panic("a box is printed")
   banner = saved("out.png")
@@ -165,7 +181,7 @@ fn levels(banner: Picture, positions: [(Int, Int)]) -> List<u8> {
 test "details go under the title, and on a dark wall only their letters are painted"
     with scenarios {
   with_photos(() => {
-    banner = notice(
+    banner = wall_banner(
       "Fête --detail 'Sat 3 May'",
       "size 18 in 60,50,79,48, no shading\ndetails at size 12, no shading\n",
     )
@@ -179,7 +195,7 @@ const fete = "Fête -d 'Sat 3 May' -d 'Entry £2' --size 31"
 
 test "only the part that needs an outline gets one" with scenarios {
   with_photos(() => {
-    banner = notice(
+    banner = wall_banner(
       fete,
       "size 31 in 48,8,103,94, dark outline at opacity 16/255\ndetails at size 15, no shading\n",
     )
@@ -191,7 +207,7 @@ test "only the part that needs an outline gets one" with scenarios {
 test "one panel lies behind both parts" with scenarios {
   shading = "dark panel at opacity 16/255"
   with_photos(() => {
-    banner = notice(
+    banner = wall_banner(
       "{fete} --shading panel",
       "size 31 in 48,8,103,94, {shading}\ndetails at size 15, {shading}\n",
     )
@@ -203,7 +219,7 @@ test "one panel lies behind both parts" with scenarios {
 
 test "each part has its own color and its own shade" with scenarios {
   with_photos(() => {
-    banner = notice(
+    banner = wall_banner(
       "Fête -d 'Sat 3 May' --detail-size 17 --detail-color black --contrast 7",
       "size 26 in 45,21,110,68, dark outline at opacity 74/255\n"
         + "details at size 17, pale outline at opacity 129/255\n",
@@ -217,7 +233,7 @@ test "each part has its own color and its own shade" with scenarios {
 
 test "details wrap to keep off a protected area" with scenarios {
   with_photos(() => {
-    banner = notice(
+    banner = wall_banner(
       "Tea -d 'Sunday at 4 pm' -k 0,0,100,110",
       "size 18 in 100,24,63,62, dark outline at opacity 16/255\ndetails at size 12, no shading\n",
     )
@@ -264,9 +280,7 @@ test "a notice that's refused says why, and writes nothing" with scenarios {
     ),
   )
   with_photos(() => {
-    expect run_command("wall.ppm {arguments} -o out.png")
-      == CommandResult { exit_code: 1, stderr: "banner: {message}\n" }
-    expect read_file_bytes("out.png") is none
+    expect refused("wall.ppm {arguments} -o out.png", 1) == "banner: {message}\n"
   })
 }
 
@@ -282,9 +296,7 @@ test "a wrong option for details is named, and writes nothing" with scenarios {
     ("-d Sunday", "LINE"),
   )
   with_photos(() => {
-    ran = run_command("wall.ppm {arguments} -o out.png")
-    expect ran.exit_code == 2 and ran.stdout == "" and ran.stderr.contains(name)
-    expect read_file_bytes("out.png") is none
+    expect refused("wall.ppm {arguments} -o out.png", 2).contains(name)
   })
 }
 
@@ -312,9 +324,9 @@ fn framed(picture: Picture, width: Length, paint: Rgb) -> Picture {
 test "a border is painted over the outermost pixels, and the rest is as without it" with scenarios {
   panel = "dark panel at opacity 16/255"
   (photo, arguments, name, width, printed): (Picture, Text, Text, Length, Text) = each(
-    (wall(160, 120), "Fête", "ffe9a8", 2, "size 12 in 61,51,37,18, no shading\n"),
+    (narrow_wall(), "Fête", "ffe9a8", 2, "size 12 in 61,51,37,18, no shading\n"),
     (
-      wall(160, 120),
+      narrow_wall(),
       "{fete} --shading panel",
       "black",
       2,
@@ -324,8 +336,7 @@ test "a border is painted over the outermost pixels, and the rest is as without 
     (wall(100, 39), "Tea", "white", 0, "size 12 in 34,11,32,17, dark outline at opacity 16/255\n"),
   )
   paint = Rgb.read(name) else panic("it's a color")
-  with_photos(() => {
-    scenarios.write_file("photo.ppm", ppm.encode(photo))
+  with_photo(photo, () => {
     expect run_command("photo.ppm {arguments} -o plain.png") == CommandResult { stdout: printed }
     expect run_command("photo.ppm {arguments} --border {name} -o out.png")
       == CommandResult { stdout: "{printed}border at width {width}\n" }
@@ -348,8 +359,7 @@ test "a border has a gap where a protected area reaches the edge" with scenarios
 test "a gap is reported just if a pixel of the border is left out" with scenarios {
   (area, left_out, ending) =
     each(("60,90,40,30", 80, gap), ("60,90,1,29", 1, gap), ("60,90,40,28", 0, ""))
-  with_photos(() => {
-    scenarios.write_file("photo.ppm", ppm.encode(wall(160, 120)))
+  with_photo(narrow_wall(), () => {
     expect run_command("-o out.png photo.ppm Fête --border white -k {area}")
       == CommandResult { stdout: "size 12 in 61,51,37,18, no shading\nborder at width 2{ending}\n" }
     bottom = saved("out.png").rows[118..].flatten()
@@ -359,7 +369,7 @@ test "a gap is reported just if a pixel of the border is left out" with scenario
 }
 
 test "a run with a border that's refused says why, and writes nothing" with scenarios {
-  (arguments, exit_code, reason): (Text, u8, Text) = each(
+  (arguments, exit_code, reason): (Text, Int, Text) = each(
     ("--border gold", 2, "--border"),
     ("--border ''", 2, "--border"),
     (
@@ -368,19 +378,9 @@ test "a run with a border that's refused says why, and writes nothing" with scen
       "{Refusal.contrast_out_of_reach}",
     ),
   )
-  with_photos(() => {
-    scenarios.write_file("photo.ppm", ppm.encode(wall(160, 120)))
-    ran = run_command("photo.ppm Fête {arguments} -o out.png")
-    expect ran.exit_code == exit_code and ran.stdout == "" and ran.stderr.contains(reason)
-    expect read_file_bytes("out.png") is none
+  with_photo(narrow_wall(), () => {
+    expect refused("photo.ppm Fête {arguments} -o out.png", exit_code).contains(reason)
   })
-}
-
-// Checks that a run exits with this code and a message that has these words, and writes nothing.
-fn expect_refusal(arguments: Str, exit_code: u8, words: Str) {
-  ran = run_command(arguments)
-  expect ran.exit_code == exit_code and ran.stdout == "" and ran.stderr.contains(words)
-  expect read_file_bytes("out.png") is none
 }
 
 test "a second value for --keep or --detail isn't taken for a LINE" with scenarios {
@@ -389,12 +389,13 @@ test "a second value for --keep or --detail isn't taken for a LINE" with scenari
     ("Fair -d Sat -k 10,10,20,20 50,50,60,40", "each area needs its own --keep"),
     ("Fête -d 'Sat 3 May' 'Parish hall'", "each detail needs its own --detail"),
   )
-  with_photos(() => expect_refusal("-o out.png wall.ppm {arguments}", 2, advice))
+  with_photos(() => {
+    expect refused("-o out.png wall.ppm {arguments}", 2).contains(advice)
+  })
 }
 
 test "after --, any LINE is part of the title" with scenarios {
-  with_photos(() => {
-    scenarios.write_file("photo.ppm", ppm.encode(wall(160, 120)))
+  with_photo(narrow_wall(), () => {
     expect run_command("-o out.png photo.ppm -d Sat -- 1,2,3,4 -dogs") == CommandResult {
       stdout: "size 18 in 40,24,80,71, dark outline at opacity 16/255\n"
         + "details at size 12, no shading\n",
@@ -463,10 +464,9 @@ test "in any order, arguments are refused or mean what they would with the LINEs
 
   options = pieces.filter(piece => piece is not :line(_)).map(piece => piece.typed()).join(" ")
   lines = pieces.filter(piece => piece is :line(_)).map(piece => piece.typed()).join(" ")
-  with_photos(() => {
-    scenarios.write_file("photo.ppm", ppm.encode(wall(height: 190)))
+  with_photo(wall(height: 190), () => {
     if option_to_repeat(pieces) is some(name) {
-      expect_refusal(arguments, 2, "needs its own {name}")
+      expect refused(arguments, 2).contains("needs its own {name}")
     } else {
       expect run_command(arguments)
         == run_command("-o plain.png {options} -- photo.ppm {lines} {ending}")
@@ -477,11 +477,15 @@ test "in any order, arguments are refused or mean what they would with the LINEs
 
 test "a LINE that starts with -d isn't taken for a detail" with scenarios {
   arguments = each("Fair '-dogs welcome'", "'-dogs welcome'", "Fair -dogs --size 12", "Fair -d=x")
-  with_photos(() => expect_refusal("-o out.png wall.ppm {arguments}", 2, "put -- before it"))
+  with_photos(() => {
+    expect refused("-o out.png wall.ppm {arguments}", 2).contains("put -- before it")
+  })
 }
 
 test "a LINE that starts with -o isn't lost to a later --out" with scenarios {
-  with_photos(() => expect_refusal("wall.ppm Fair '-open day' -o out.png", 2, "put -- before it"))
+  with_photos(() => {
+    expect refused("wall.ppm Fair '-open day' -o out.png", 2).contains("put -- before it")
+  })
 }
 
 test "a value can be joined to -k, -o or --detail" with scenarios {
@@ -512,7 +516,7 @@ test "a PPM whose pixels are shifted by a CR LF is refused, and not given the wr
     with scenarios {
   with_photos(() => {
     scenarios.write_file("crlf.ppm", "P6\r\n60 40\r\n255\r\n" + "x((".repeat(60 * 40))
-    expect_refusal("-o out.png crlf.ppm Tea", 1, "the photo is damaged")
+    expect refused("-o out.png crlf.ppm Tea", 1).contains("the photo is damaged")
   })
 }
 
@@ -523,7 +527,9 @@ test "an editor's empty file is refused as blank" with scenarios {
     (empty, "the title is blank"),
     ("{empty} -d {empty}", "the title is blank"),
   )
-  with_photos(() => expect_refusal("-o out.png wall.ppm {arguments}", 1, message))
+  with_photos(() => {
+    expect refused("-o out.png wall.ppm {arguments}", 1).contains(message)
+  })
 }
 
 table Pasted      | text: Str {
@@ -566,8 +572,7 @@ test "pasted wording gives the same banner as wording that's typed" with scenari
     stdout: "size 18 in 27,50,105,59, no shading\ndetails at size 12, no shading\n",
   }
 
-  with_photos(() => {
-    scenarios.write_file("photo.ppm", ppm.encode(wall(160, 120)))
+  with_photo(narrow_wall(), () => {
     expect run_command("-o out.png photo.ppm {pasted}") == printed
     expect run_command("-o plain.png photo.ppm Erntefest -d '7:00\u{a0}PM' -d Hall") == printed
     expect read_file_bytes("out.png") == read_file_bytes("plain.png")
@@ -577,8 +582,8 @@ test "pasted wording gives the same banner as wording that's typed" with scenari
 test "a character that the font lacks is shown in its word" with scenarios {
   arguments = each("'Sunday Eve\u{2060}nsong at 6'", "Tea -d Sunday -d 'Eve\u{2060}nsong at 6'")
   with_photos(() => {
-    ran = run_command("wall.ppm {arguments} -o out.png")
-    expect ran.exit_code == 1 and ran.stderr.contains("(U+2060), in the word 'Eve\u{2060}nsong'")
+    message = refused("wall.ppm {arguments} -o out.png", 1)
+    expect message.contains("(U+2060), in the word 'Eve\u{2060}nsong'")
   })
 }
 
