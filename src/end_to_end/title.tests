@@ -1,0 +1,58 @@
+// Where the command puts a title, and how it shades it.
+import server/scenarios { CommandResult, run_command }
+import ../color
+import ../grid { Picture }
+import ../main { saved, with_photos }
+
+test "a dark photo needs no shading" with scenarios {
+  with_photos(() => {
+    expect run_command("night.ppm Tea -o out.ppm")
+      == CommandResult { stdout: "size 12 in 24,21,32,17, no shading\n" }
+    pixels = saved("out.ppm").rows.flatten()
+    expect pixels.has(color.white) and pixels.all(pixel => pixel.green >= 20)
+  })
+}
+
+test "the options decide the shading" with scenarios {
+  (options, shading, darkest) = each(
+    ("", "dark outline at opacity 137/255", 0x76),
+    ("--contrast 7", "dark outline at opacity 166/255", 0x59),
+    ("--shading panel", "dark panel at opacity 137/255", 0x76),
+    ("--color black", "no shading", 0),
+    ("--color 102030", "no shading", 0x20),
+  )
+  with_photos(() => {
+    expect run_command("snow.ppm Tea -o out.ppm {options}")
+      == CommandResult { stdout: "size 12 in 24,21,32,17, {shading}\n" }
+    expect saved("out.ppm").rows.flatten().map(pixel => Int(pixel.green)).min() == darkest
+  })
+}
+
+test "the headline keeps off every protected area" with scenarios {
+  with_photos(() => {
+    expect run_command("night.ppm Tea -o out.ppm -k 0,0,80,30 -k 0,0,40,60").stdout
+      == "size 12 in 40,30,32,17, no shading\n"
+  })
+}
+
+// Returns how many separate bands of rows have ink, on the night photo.
+fn lines_in(banner: Picture) -> Int {
+  banner.rows.chunks_by(row => row.has(color.white)).count(band => band[0].has(color.white))
+}
+
+test "each LINE starts a line, even if it would fit on the one before" with scenarios {
+  (wording, lines) = each(("'I I I'", 1), ("I 'I I'", 2), ("'I\nI I'", 2), ("I I I", 3))
+  with_photos(() => {
+    expect run_command("night.ppm {wording} -o out.ppm").exit_code == 0
+    expect lines_in(saved("out.ppm")) == lines
+  })
+}
+
+test "the LINEs go from the top down" with scenarios {
+  with_photos(() => {
+    expect run_command("night.ppm I IIII -o out.ppm").exit_code == 0
+    inked =
+      saved("out.ppm").rows.map(row => row.count(pixel => pixel == color.white)).filter(n => n > 0)
+    expect inked[0] < inked[inked.size - 1]
+  })
+}
