@@ -14,6 +14,9 @@ pub fn wall(width: Length = 200, height: Length = 110) -> Picture {
 // This one's border is 2 pixels wide.
 pub fn narrow_wall() -> Picture { wall(160, 120) }
 
+// This one's title starts at size 18.
+pub fn tall_wall() -> Picture { wall(200, 180) }
+
 pub fn with_photos(scene: fn()) {
   scenarios.run(main, autostart: false, files: [("notes.txt", "hello")], () => {
     scenarios.write_file("snow.ppm", ppm.encode(flat(255)))
@@ -61,9 +64,11 @@ test "a PPM whose pixels are shifted by a CR LF is refused, and not given the wr
 }
 
 test "the photo is never overwritten" with scenarios {
-  with_photos(() => {
-    expect refused("snow.ppm Tea -o ./snow.ppm", 1) == "banner: {WouldOverwrite {}}\n"
-    expect saved("snow.ppm") == flat(255)
+  photo = each(flat(255), tall_wall())
+  with_photo(photo, () => {
+    expect refused("photo.ppm Tea -o ./photo.ppm", 1)
+      == "banner: --out is the photo itself, so choose another name\n"
+    expect saved("photo.ppm") == photo
   })
 }
 

@@ -45,6 +45,21 @@ test "a LINE that starts with -o isn't lost to a later --out" with scenarios {
   })
 }
 
+test "of several mistakes, the message is about the one that's looked for first" with scenarios {
+  (arguments, message) = each(
+    ("-dogs -o out.jpg", "-d can't be joined"),
+    ("Fair 1,2,3,4 '-open day' --size 3 -o out.jpg", "--size must be"),
+    ("Fair -dogs -o out.jpg", "--out must end in"),
+    ("Fair -oout.jpg", "--out must end in"),
+    ("Fair '-open day' -dogs -o out.png", "-d can't be joined"),
+    ("Fair 1,2,3,4 '-open day' -o out.png", "a value that's joined to -o"),
+    ("Fair -d Sat 1,2,3,4 -o out.png", "a LINE looks like an area"),
+  )
+  with_photos(() => {
+    expect refused("wall.ppm {arguments}", 2).starts_with("banner: {message}")
+  })
+}
+
 test "whatever follows its dash, a LINE is painted whole or is a wrong option" with scenarios {
   line = shlex.quote("-{Char(u8(each(32..127)))}ne day")
   arguments = each("-o out.png wall.ppm Fair {line}", "wall.ppm {line} Fair -o out.png")

@@ -1,6 +1,6 @@
 // The exit code and the message when the command can't make a banner, or an option is wrong.
 import server/scenarios
-import ../main { narrow_wall, refused, with_photo, with_photos }
+import ../main { narrow_wall, refused, saved, tall_wall, with_photo, with_photos }
 import ../refusal { Refusal }
 
 test "a refusal says why, and writes nothing" with scenarios {
@@ -41,6 +41,18 @@ test "a notice that's refused says why, and writes nothing" with scenarios {
   )
   with_photos(() => {
     expect refused("wall.ppm {arguments} -o out.png", 1) == "banner: {message}\n"
+  })
+}
+
+test "a refusal leaves the photo as it was" with scenarios {
+  (arguments, exit_code, reason) = each(
+    ("Tea -k 0,180,9,9", 1, "the protected area 0,180,9,9 covers none of the 200x180 photo"),
+    ("Tea -d 'Party🎉 at 7'", 1, "in the word 'Party🎉'"),
+    ("Fair '-open day'", 2, "a value that's joined to -o must end in .png or .ppm"),
+  )
+  with_photo(tall_wall(), () => {
+    expect refused("photo.ppm {arguments} -o out.ppm", exit_code).contains(reason)
+    expect saved("photo.ppm") == tall_wall()
   })
 }
 

@@ -1,7 +1,7 @@
 // Wording that's pasted, or has odd blanks or characters.
 import shlex
 import server/scenarios { CommandResult, read_file_bytes, run_command }
-import ../main { fete, narrow_wall, refused, saved, with_photo, with_photos }
+import ../main { fete, narrow_wall, refused, saved, tall_wall, with_photo, with_photos }
 
 test "details are trimmed and broken into lines as LINEs are" with scenarios {
   details = each("-d ' Sat  3 May\nEntry £2\n'", "-d '' -d 'Sat 3 May ' --detail 'Entry £2'")
@@ -9,6 +9,15 @@ test "details are trimmed and broken into lines as LINEs are" with scenarios {
     expect run_command("wall.ppm {fete} -o plain.png").exit_code == 0
     expect run_command("wall.ppm Fe\u{302}te {details} --size 31 -o out.png").exit_code == 0
     expect saved("out.png") == saved("plain.png")
+  })
+}
+
+test "a lone carriage return is a space" with scenarios {
+  printed = CommandResult { stdout: "size 18 in 53,77,94,26, no shading\n" }
+  with_photo(tall_wall(), () => {
+    expect run_command("photo.ppm 'Tea\rat 4' -o out.ppm") == printed
+    expect run_command("photo.ppm 'Tea at 4' -o plain.ppm") == printed
+    expect read_file_bytes("out.ppm") == read_file_bytes("plain.ppm")
   })
 }
 
