@@ -3,90 +3,25 @@ import cli
 import io
 import system
 import ./banner { Design, Request }
-import ./color { Contrast, Rgb }
+import ./command_line { Options }
 import ./formats/picture_file { Lossless }
-import ./grid { Rect }
-import ./lettering { FontSize }
-import ./painting { Shade }
-import ./slips { Slip }
-import ./stacking { PartRequest, least_title_size }
-import ./stencil { Backing }
+import ./report
+import ./stacking { PartRequest }
 import ./wording { Wording }
 
 // The claims of write_banner cover the whole program, since nothing else may use a file.
 claim never uses files except [write_banner]
 
-// Puts a headline on the calmest part of a photo, with just enough shading to keep it readable.
-data Options {
-  photo: cli.File,                                    // a JPEG, PNG or PPM picture
-  lines: Lines,                                       // the wording, with each line in quotes
-  out: cli.File,                                      // the .png or .ppm file to write
-  keep: List<Rect>,                                   // an area to leave untouched, in pixels
-  contrast: Contrast = Contrast { hundredths: 450 },  // the least contrast, from 1 to 21
-  color: Rgb = color.white,                           // the letters' color: white, black or RRGGBB
-  shading: Backing = :outline,                        // the shape of any shading
-  size: FontSize?,                                    // the font's size, or else it's made to fit
-  details: List<Text>,                                // a smaller line to go under the LINEs
-  detail_size: FontSize?,                             // the details' size, or else half of --size
-  detail_color: Rgb?,                                 // the details' color, or else --color
-  border: Rgb?,                                       // the color of a border along the edges
-}
-  where details.size > 0 or detail_size is none, "--detail-size needs a --detail",
-    details.size > 0 or detail_color is none, "--detail-color needs a --detail",
-    details.size == 0 or if size is some(fixed) { fixed >= least_title_size(detail_size) },
-    "--size must be at least 1.5 times --detail-size, or 18 without it"
-
-type Lines = List<Text> where it.size > 0
-
-Options is cli.Cli {
-  photo as "PHOTO",
-  lines as "LINE",
-  out as "-o --out FILE",
-  keep as "-k --keep X,Y,W,H",
-  contrast as "--contrast RATIO",
-  color as "--color COLOR",
-  shading as "--shading",
-  size as "--size PIXELS",
-  details as "-d --detail LINE",
-  detail_size as "--detail-size PIXELS",
-  detail_color as "--detail-color COLOR",
-  border as "--border COLOR"
-}
-
 fn main() -> u8 {
-  slip = slips.find(Env.args().map(argument => argument[..]))
-  options = cli.read<Options>("banner") catch e {
-    // A LINE that's taken for a detail can cause a misleading error, such as that there's no LINE.
-    return if slip is some(:joined_detail) {
-      wrong_option(Slip.joined_detail.message)
-    } else {
-      cli.report(e)
-    }
-  }
-
-  format =
-    Lossless.for_name(options.out.text()) else return wrong_option("--out must end in .png or .ppm")
-  if slip is some(found) { return wrong_option(found.message) }
-
+  (options, format) = command_line.read() catch e { return cli.report(e) }
   design = write_banner(options, format) catch e {
     return io.report(1, "banner: {system.unquoted_line("{e}")}")
   }
 
-  title_shading = shading(design.title.shade, options.shading)
-  Console.print("size {design.layout.title_size} in {design.layout.box}, {title_shading}")
-  if design.details is some(details) {
-    Console.print("details at size {details.part.size}, {shading(details.shade, options.shading)}")
-  }
-
-  if design.border is some(border) {
-    gap = if border.has_gap { ", with a gap at a protected area" } else { "" }
-    Console.print("border at width {border.width}{gap}")
-  }
+  for line in report.lines(design, options.shading) { Console.print(line) }
 
   0
 }
-
-fn wrong_option(message: LogLine) -> u8 { cli.report(cli.invalid("banner", message)) }
 
 type WouldOverwrite {}
 
@@ -152,9 +87,4 @@ fn write_banner(options: Options, format: Lossless) -> Design {
   design = banner.make(edit picture, request)
   io.save(target, format.encode(picture))
   design
-}
-
-fn shading(shade: Shade, backing: Backing) -> Text {
-  if shade.opacity == 0 { return "no shading" }
-  "{shade.tone.name} {backing.name} at opacity {shade.opacity}/255"
 }

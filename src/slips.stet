@@ -4,9 +4,18 @@ import unicode
 import ./formats/picture_file { Lossless }
 import ./wording
 
-pub table Slip | message: LogLine {
+// The options that are looked for by name. `Options` takes their spellings from here.
+pub data Spelling { short: Str, long: Str }
+
+pub const detail_option = Spelling { short: "-d", long: "--detail" }
+pub const out_option = Spelling { short: "-o", long: "--out" }
+
+// A slip that misleads the parser is reported in place of the parser's own error. For instance, if
+// the only LINE is taken for a detail, that error would be that there's no LINE.
+pub table Slip | message: LogLine | misleads_parser: Bool = false {
   joined_detail
     | "-d can't be joined to its value: write --detail=TEXT, or if that's a LINE, put -- before it"
+    | true
   joined_out
     | "a value that's joined to -o must end in .png or .ppm. If that's a LINE, put -- before it"
   bare_area
@@ -14,16 +23,20 @@ pub table Slip | message: LogLine {
   split_title  | "a detail is between two LINEs, and each detail needs its own --detail"
 }
 
-pub fn find(arguments: [Str]) -> Slip? {
-  typed = classify(arguments)
-  if joined_values(typed, "-d").size > 0 { return :joined_detail }
+// Returns just one slip, so any that misleads the parser has to be looked for first.
+pub fn find(texts: [Str]) -> Slip? {
+  arguments = classify(texts)
+  if joined_values(arguments, detail_option).size > 0 { return :joined_detail }
 
   // Only the last --out is used, so nothing else would notice a LINE such as "-open day".
-  if joined_values(typed, "-o").any(name => Lossless.for_name(name) is none) { return :joined_out }
-  if typed.any(argument => argument is :line(text) and is_area(text)) { return :bare_area }
-  first = try typed.find_where(argument => argument is :line(_))
-  last = try typed.find_last_where(argument => argument is :line(_))
-  if typed[first..last].any(argument => argument is :option(text) and is_detail(text)) {
+  if joined_values(arguments, out_option).any(name => Lossless.for_name(name) is none) {
+    return :joined_out
+  }
+
+  if arguments.any(argument => argument is :line(text) and is_area(text)) { return :bare_area }
+  first = try arguments.find_where(argument => argument is :line(_))
+  last = try arguments.find_last_where(argument => argument is :line(_))
+  if arguments[first..last].any(argument => argument is :option(text) and is_detail(text)) {
     return :split_title
   }
 
@@ -33,21 +46,21 @@ pub fn find(arguments: [Str]) -> Slip? {
 type Argument = option(Str) | value | photo | line(Str)
 
 // Says what each argument is, as far as any --. Every option but --help takes one value.
-fn classify(arguments: [Str]) -> List<Argument> {
-  var typed = List<Argument>(), has_photo = false
-  for text in arguments {
+fn classify(texts: [Str]) -> List<Argument> {
+  var arguments = List<Argument>(), has_photo = false
+  for text in texts {
     if text == "--" { break }
-    if typed.last() is some(:option(name)) and not has_value(name) {
-      typed.push(:value)
+    if arguments.last() is some(:option(name)) and not has_value(name) {
+      arguments.push(:value)
     } else if is_option(text) {
-      typed.push(:option(text))
+      arguments.push(:option(text))
     } else {
-      typed.push(if has_photo { :line(text) } else { :photo })
+      arguments.push(if has_photo { :line(text) } else { :photo })
       has_photo = true
     }
   }
 
-  typed
+  arguments
 }
 
 // Others that start with a dash, such as "-5" and "- tea", are operands.
@@ -59,19 +72,21 @@ fn has_value(option: Str) -> Bool {
   if option.starts_with("--") { option.has('=') } else { option.size > 2 }
 }
 
-fn joined_values(typed: [Argument], name: Str) -> List<Str> {
-  typed.filter_map(argument => {
+fn joined_values(arguments: [Argument], spelling: Spelling) -> List<Str> {
+  arguments.filter_map(argument => {
     :option(text) = argument else return none
-    if has_value(text) { text.strip_prefix(name) } else { none }
+    if has_value(text) { text.strip_prefix(spelling.short) } else { none }
   })
 }
 
-fn is_detail(option: Str) -> Bool { option == "-d" or option.cut('=').0 == "--detail" }
+fn is_detail(option: Str) -> Bool {
+  option == detail_option.short or option.cut('=').0 == detail_option.long
+}
 
 // This isn't Rect.read, which also takes spaces after the commas, and limits the numbers.
 fn is_area(line: Str) -> Bool {
-  typed = wording.as_typed(line)
-  numbers = unicode.trim(typed).split(',').list()
+  visible = wording.as_typed(line)
+  numbers = unicode.trim(visible).split(',').list()
   numbers.size == 4
     and numbers.all(number => number.size > 0 and number.bytes.all(c => c.is_digit()))
 }

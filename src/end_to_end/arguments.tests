@@ -60,6 +60,19 @@ test "of several mistakes, the message is about the one that's looked for first"
   })
 }
 
+// If this fails for a new flag, teach `slips.classify` about the flag before you exempt it here.
+test "every option but --help takes a value, as slips.stet assumes" with scenarios {
+  with_photos(() => {
+    help = run_command("--help").stdout
+    listed = help.lines().filter(line => line.starts_with("  -") and not line.contains("--help"))
+    expect listed.size >= 10
+    for line in listed {
+      name = line.words().first_where(word => word.starts_with("--")) else panic("it has a name")
+      expect refused("wall.ppm Tea -o out.png {name}", 2).contains("{name} needs a value")
+    }
+  })
+}
+
 test "whatever follows its dash, a LINE is painted whole or is a wrong option" with scenarios {
   line = shlex.quote("-{Char(u8(each(32..127)))}ne day")
   arguments = each("-o out.png wall.ppm Fair {line}", "wall.ppm {line} Fair -o out.png")
