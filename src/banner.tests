@@ -1,6 +1,6 @@
 import ./color { black, gray, white }
 import ./grid { Grid }
-import ./painting { Tone }
+import ./painting { every_shade }
 import ./samples { noise, saying }
 
 fn tea(ink: Rgb = white) -> Request {
@@ -19,6 +19,20 @@ fn each_letter_pixel(drawing: Drawing, visit: fn(Int, Int, u8)) {
   }
 }
 
+// Checks that a part's solid pixels have its color, and returns the original's pixels behind them.
+fn behind_solid(drawing: Drawing, ink: Rgb, banner: Picture, original: Picture) -> List<Rgb> {
+  var behind = List<Rgb>()
+  each_letter_pixel(drawing, (x, y, letter) => {
+    if letter == 255 {
+      expect banner.at(x, y) == ink
+      behind.push(original.at(x, y))
+    }
+  })
+
+  expect behind.size > 50
+  behind
+}
+
 type Near = Int where 1 <= it <= 22
 
 test "a banner keeps the spec's three promises" (
@@ -35,15 +49,7 @@ test "a banner keeps the spec's three promises" (
   var photo = copy original
   design = make(edit photo, Request { ..tea(ink), protected: [kept], contrast, backing })
 
-  var behind = List<Rgb>()
-  each_letter_pixel(design.title.drawing, (x, y, letter) => {
-    if letter == 255 {
-      expect photo.at(x, y) == ink
-      behind.push(original.at(x, y))
-    }
-  })
-
-  expect behind.size > 50
+  behind = behind_solid(design.title.drawing, ink, photo, original)
   expect behind.all(pixel => contrast.is_met(ink, design.title.shade.over(pixel)))
   for opacity in 0..design.title.shade.opacity {
     lighter = Shade { ..design.title.shade, opacity: u8(opacity) }
@@ -126,20 +132,6 @@ fn tea_on_sunday(ink: Rgb = white, detail_ink: Rgb = white) -> Request {
   Request { ..tea(ink), details: saying("Sunday", ink: detail_ink) }
 }
 
-// Checks that a part's solid pixels have its color, and returns the original's pixels behind them.
-fn behind_solid(drawing: Drawing, ink: Rgb, banner: Picture, original: Picture) -> List<Rgb> {
-  var behind = List<Rgb>()
-  each_letter_pixel(drawing, (x, y, letter) => {
-    if letter == 255 {
-      expect banner.at(x, y) == ink
-      behind.push(original.at(x, y))
-    }
-  })
-
-  expect behind.size > 50
-  behind
-}
-
 // Any color can reach this contrast, and any two light ones can share a dark panel.
 type Reachable = Int where 100 <= it <= 450
 type Light = u8 where it >= 120
@@ -178,10 +170,6 @@ test "a notice keeps its promises for both parts" (
       expect design.layout.box.contains(x, y) or pixel == original.at(x, y)
     }
   }
-}
-
-fn every_shade() -> List<Shade> {
-  Tone.all.flat_map(tone => List.filled_by(256, n => Shade { tone, opacity: u8(n) }))
 }
 
 // Returns the rows of a white photo's banner that aren't all white, without the white at their

@@ -29,9 +29,13 @@ test "shading that rescues one pixel mustn't spoil another" {
   expect shade_for([white, gray(70)], ink, three)?.opacity == 255 - 65
 }
 
+pub fn every_shade() -> List<Shade> {
+  Tone.all.flat_map(tone => List.filled_by(256, n => Shade { tone, opacity: u8(n) }))
+}
+
 test "it agrees with trying every shade" (behind: [Rgb; 4], ink: Rgb, contrast: Contrast) {
-  shades = Tone.all.flat_map(tone => List.filled_by(256, n => Shade { tone, opacity: u8(n) }))
-  enough = shades.filter(shade => behind.all(pixel => contrast.is_met(ink, shade.over(pixel))))
+  enough =
+    every_shade().filter(shade => behind.all(pixel => contrast.is_met(ink, shade.over(pixel))))
   expect shade_for(behind, ink, contrast) == enough.min_by(shade => shade.opacity)
 }
 
@@ -59,8 +63,7 @@ test "a shared shade agrees with trying every shade" (
   hundredths: Modest,
 ) {
   contrast = Contrast { hundredths }
-  shades = Tone.all.flat_map(tone => List.filled_by(256, n => Shade { tone, opacity: u8(n) }))
-  enough = shades.filter(shade => {
+  enough = every_shade().filter(shade => {
     [0, 1, 2, 3].all(y => contrast.is_met(inks[y / 2], shade.over(behind[y])))
   })
 

@@ -71,12 +71,22 @@ def shaded(pixel, tone, opacity):
     return tuple(round(level + (tone - level) * opacity / 255) for level in pixel)
 
 
-def check_promises(ink, tone, wanted):
-    # White letters on black show the letter mask.
+# Returns how much of each pixel in the box is covered by the title, and then by any details. On
+# black, a red title shows in one channel and green details in the next.
+def letter_masks(*options):
     write_ppm("black.ppm", WIDTH, HEIGHT, bytes(3 * WIDTH * HEIGHT))
-    box = box_in(run("black.ppm", "mask.png"))
-    mask = [pixel[0] for pixel in crop(read_png("mask.png"), box)]
+    colors = "--color ff0000 --contrast 1" + (" --detail-color 00ff00" if "-d" in options else "")
+    box = box_in(run("black.ppm", "mask.png", *options, *colors.split()))
+    pixels = crop(read_png("mask.png"), box)
+    return [[pixel[channel] for pixel in pixels] for channel in (0, 1)]
 
+
+def solid_in(mask):
+    return [i for i, covered in enumerate(mask) if covered == 255]
+
+
+def check_promises(ink, tone, wanted):
+    mask, _ = letter_masks()
     photo, kept = random.Random(1).randbytes(3 * WIDTH * HEIGHT), "50,60,300,170"
     write_ppm("photo.ppm", WIDTH, HEIGHT, photo)
     options = f"-k {kept} --color {bytes(ink).hex()} --contrast {wanted} --shading panel"
@@ -85,7 +95,7 @@ def check_promises(ink, tone, wanted):
     assert crop(banner, kept) == crop(photo, kept)
 
     before, after = crop(photo, box_in(summary)), crop(banner, box_in(summary))
-    solid = [i for i, covered in enumerate(mask) if covered == 255]
+    solid = solid_in(mask)
     beside = [i for i in range(1, len(mask)) if mask[i] == 0 and mask[i - 1] > 0]
     assert len(solid) > 1000 and all(after[i] == ink for i in solid)
     assert all(after[i] == shaded(before[i], tone, opacity) for i in beside)
@@ -96,18 +106,9 @@ def check_promises(ink, tone, wanted):
     assert worst(opacity - 1) < wanted <= worst(opacity)
 
 
-# Returns the solid pixels' positions in the box, for the title and then for the details.
-def solid_pixels(options):
-    write_ppm("black.ppm", WIDTH, HEIGHT, bytes(3 * WIDTH * HEIGHT))
-    colors = "--color ff0000 --detail-color 00ff00 --contrast 1"
-    box = box_in(run("black.ppm", "mask.png", *options, *colors.split()))
-    mask = crop(read_png("mask.png"), box)
-    return [[i for i, pixel in enumerate(mask) if pixel[channel] == 255] for channel in (0, 1)]
-
-
 def check_details(inks, wanted, shading):
     details = ["-d", "Sunday", "--size", "36", "--detail-size", "24"]
-    solids = solid_pixels(details)
+    solids = [solid_in(mask) for mask in letter_masks(*details)]
     photo, kept = random.Random(3).randbytes(3 * WIDTH * HEIGHT), "50,130,300,140"
     write_ppm("photo.ppm", WIDTH, HEIGHT, photo)
     colors = f"--color {bytes(inks[0]).hex()} --detail-color {bytes(inks[1]).hex()}"
