@@ -89,7 +89,7 @@ pub fn make(edit photo: Picture, request: Request) -> Design fails Refusal {
     }
   }
 
-  // Its size and its line breaks are chosen by the rules in NOTES.md.
+  // Its size and its line breaks are chosen by the rules in README.md and NOTES.md.
   claim if succeeds and request.title.fixed_size is some(size) { result.layout.title_size == size }
   claim if succeeds
       and Wrappings(request.title.wording, request.details, photo.height) returns wrappings

@@ -82,7 +82,7 @@ spec fn Shaded.is_lightest(self, photo: Picture) -> Bool {
   }
 }
 
-// Whether the parts are the layout's, and share out its box as NOTES.md says.
+// Whether the parts are the layout's, and share out its box as README.md and NOTES.md say.
 spec fn Design.is_stacked(self) -> Bool {
   (box, size, title) = (@layout.box, @layout.title_size, @title.part)
   last = @details?.part else title

@@ -144,7 +144,7 @@ fn plain_box(title: Block, details: DetailBlock?, size: FontSize) -> (Int, Int) 
   (max(upper.width, width + size / 3 * 2), upper.height + size / 2 + height)
 }
 
-// The rules in NOTES.md, with each wrapping's place left to `Room.calmest`.
+// The rules in README.md and NOTES.md, with each wrapping's place left to `Room.calmest`.
 fn plain_layout(photo: Picture, room: Room, title: Wording, details: PartRequest?) -> Layout? {
   busy = placement.busyness(photo)
   var least = 12, detail_blocks: List<DetailBlock?> = [none]
